@@ -1,0 +1,91 @@
+// Black-and-white pictures, packed 64 pixels to a word.
+
+pub const max_side = 4096
+
+pub type Side = Int where 1 <= it <= max_side
+
+// Each row starts a new word, with its leftmost pixel in the highest bit. The bits that pad a row
+// are always 0, so two pictures of one size can be compared a word at a time.
+pub type Picture {
+  pub readonly width: Side,
+  pub readonly height: Side,
+  pub readonly words: List<u64>,
+} where words.size == words_for(width) * height
+
+pub data Mismatch { x: Int, y: Int, expected: Bool, submitted: Bool }
+
+fn words_for(width: Side) -> Int { (width + 63) / 64 }
+
+fn bit_for(x: Size) -> u64 { u64(1) << (63 - x % 64) }
+
+pub fn Picture.new(width: Side, height: Side) -> Picture {
+  Picture { width, height, words: List.filled(words_for(width) * height, u64(0)) }
+}
+
+pub fn Picture.has_size_of(self, other: Picture) -> Bool {
+  @width == other.width and @height == other.height
+}
+
+pub fn Picture.at(self, x: Int, y: Int) -> Bool {
+  require 0 <= x < @width, 0 <= y < @height
+
+  @words[y * words_for(@width) + x / 64] & bit_for(x) != 0
+}
+
+pub fn Picture.set(edit self, x: Int, y: Int) {
+  require 0 <= x < @width, 0 <= y < @height
+
+  @words[y * words_for(@width) + x / 64] |= bit_for(x)
+}
+
+// Sets the pixels of row y from `left` to `right`, inclusive.
+pub fn Picture.fill_span(edit self, y: Int, left: Int, right: Int) {
+  require 0 <= left <= right < @width, 0 <= y < @height
+
+  row = y * words_for(@width)
+  (first, last) = (row + left / 64, row + right / 64)
+  from_left = u64.max_value() >> (left % 64)
+  up_to_right = u64.max_value() <<% (63 - right % 64)
+  if first == last {
+    @words[first] |= from_left & up_to_right
+  } else {
+    @words[first] |= from_left
+    @words[first + 1..last].fill(u64.max_value())
+    @words[last] |= up_to_right
+  }
+}
+
+pub simd fn count_mismatches(expected: Picture, submitted: Picture) -> Int {
+  require expected.has_size_of(submitted)
+
+  var count = 0
+  for i, word in expected.words { count += (word ^ submitted.words[i]).count_ones() }
+  count
+}
+
+pub spec fn is_real(mismatch: Mismatch, expected: Picture, submitted: Picture) -> Bool {
+  0 <= mismatch.x < expected.width
+    and 0 <= mismatch.y < expected.height
+    and expected.has_size_of(submitted)
+    and mismatch.expected == expected.at(mismatch.x, mismatch.y)
+    and mismatch.submitted == submitted.at(mismatch.x, mismatch.y)
+    and mismatch.expected != mismatch.submitted
+}
+
+// Returns up to `limit` of the pixels that differ, in reading order.
+pub fn first_mismatches(expected: Picture, submitted: Picture, limit: Size) -> List<Mismatch> {
+  require expected.has_size_of(submitted)
+
+  claim every mismatch in result { is_real(mismatch, expected, submitted) }
+
+  var found = List<Mismatch>()
+  for y in 0..expected.height {
+    for x in 0..expected.width {
+      if found.size == limit { return found }
+      pixel = Mismatch { x, y, expected: expected.at(x, y), submitted: submitted.at(x, y) }
+      if pixel.expected != pixel.submitted { found.push(pixel) }
+    }
+  }
+
+  found
+}
