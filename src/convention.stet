@@ -1,0 +1,97 @@
+// The decisions that a rasterizer has to make. A convention is one choice for each of them.
+
+pub table Centers | meaning: Str {
+  half            | "pixel (x, y) is sampled at (x + 0.5, y + 0.5)"
+  integer         | "pixel (x, y) is sampled at (x, y)"
+}
+
+pub table Vertices | meaning: Str {
+  exact            | "coordinates keep their fractions"
+  floor            | "coordinates are rounded down to whole numbers"
+  truncate         | "coordinates are rounded toward zero, as a cast to int does"
+  nearest          | "coordinates are rounded to whole numbers, with halves going up"
+  even             | "coordinates are rounded to whole numbers, with halves going to the even one"
+}
+
+pub table Edges | meaning: Str {
+  top_left      | "a triangle owns the centers on its left edges and on a flat top"
+  top_right     | "a triangle owns the centers on its right edges and on a flat top"
+  bottom_left   | "a triangle owns the centers on its left edges and on a flat bottom"
+  bottom_right  | "a triangle owns the centers on its right edges and on a flat bottom"
+  inclusive     | "a triangle owns the centers on all its edges, so neighbors overlap"
+  exclusive     | "a triangle owns no center on its edges, so neighbors leave cracks"
+}
+
+pub table Rounding | meaning: Str {
+  high             | "a line takes the nearest pixel, and in a tie the higher coordinate"
+  low              | "a line takes the nearest pixel, and in a tie the lower coordinate"
+  start            | "a line takes the nearest pixel, and in a tie the one toward its start"
+  end              | "a line takes the nearest pixel, and in a tie the one toward its end"
+  even             | "a line takes the nearest pixel, and in a tie the even coordinate"
+  floor            | "a line's position is rounded down, and not to the nearest pixel"
+  cast             | "a line's position is cast to int, so row or column -1 is drawn in 0"
+}
+
+pub table Ends | has_start: Bool | has_end: Bool | meaning: Str {
+  both         | true            | true          | "a line includes both of its endpoints"
+  start        | true            | false         | "a line includes its start, but not its end"
+  end          | false           | true          | "a line includes its end, but not its start"
+  neither      | false           | false         | "a line leaves out both of its endpoints"
+}
+
+pub data Convention {
+  centers: Centers = :half,
+  vertices: Vertices = :exact,
+  edges: Edges = :top_left,
+  rounding: Rounding = :high,
+  ends: Ends = :both,
+}
+
+// Names a field of Convention, for code that treats them all alike.
+pub type Axis = centers | vertices | edges | rounding | ends
+
+pub data Choice { name: Text, meaning: Text }
+
+fn describe(name: Str, meaning: Str) -> Choice { Choice { name: name.replace("_", "-"), meaning } }
+
+pub fn Axis.choices(self) -> List<Choice> {
+  match self {
+    :centers => Centers.all.map(case => describe(case.name, case.meaning))
+    :vertices => Vertices.all.map(case => describe(case.name, case.meaning))
+    :edges => Edges.all.map(case => describe(case.name, case.meaning))
+    :rounding => Rounding.all.map(case => describe(case.name, case.meaning))
+    :ends => Ends.all.map(case => describe(case.name, case.meaning))
+  }
+}
+
+// Returns a position in `axis.choices()`.
+pub fn Convention.choice(self, axis: Axis) -> Int {
+  match axis {
+    :centers => Int(@centers)
+    :vertices => Int(@vertices)
+    :edges => Int(@edges)
+    :rounding => Int(@rounding)
+    :ends => Int(@ends)
+  }
+}
+
+pub const conventions: List<Convention> = combine_choices()
+
+fn combine_choices() -> List<Convention> {
+  var combined = List<Convention>()
+  for centers in Centers.all {
+    for vertices in Vertices.all {
+      for edges in Edges.all {
+        for rounding in Rounding.all {
+          for ends in Ends.all {
+            combined.push(Convention { centers, vertices, edges, rounding, ends })
+          }
+        }
+      }
+    }
+  }
+
+  combined
+}
+
+expect conventions.size == 1680 and Set.of(conventions).size == 1680

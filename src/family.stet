@@ -1,0 +1,108 @@
+// Sets of conventions, written as in "centers=half edges=top-left,bottom-left ends=any".
+import arrays
+import ./convention { Axis, Convention, conventions }
+
+// Every combination of some choices on each axis. An axis's mask has a bit for each choice.
+pub type Family { masks: [u8; 5] }
+
+Family is Equal
+
+pub type BadFamily { pub message: Text }
+
+fn bit(choice: Int) -> u8 { u8(1) << choice }
+
+fn full_mask(axis: Axis) -> u8 { bit(axis.choices().size) - 1 }
+
+pub fn Family.of(convention: Convention) -> Family {
+  Family { masks: arrays.map(Axis.all, axis => bit(convention.choice(axis))) }
+}
+
+// The conventions that pass unless the contest names others.
+pub fn Family.standard() -> Family {
+  Family.of(Convention {}).amended(
+    "centers=any edges=top-left,top-right,bottom-left,bottom-right "
+      + "rounding=high,low,start,end,even ends=both,start,end"
+  ) catch e {
+    panic("{e.message}")
+  }
+}
+
+pub fn Family.allows(self, axis: Axis, choice: Int) -> Bool { @masks[Int(axis)] & bit(choice) != 0 }
+
+pub fn Family.has(self, convention: Convention) -> Bool {
+  Axis.all.all(axis => @allows(axis, convention.choice(axis)))
+}
+
+pub fn Family.members(self) -> List<Convention> { conventions.filter(each => @has(each)) }
+
+// Returns this family with the axes that the text names replaced.
+pub fn Family.amended(self, text: Str) -> Family fails BadFamily {
+  var masks = @masks, named = List<Axis>()
+  for word in text.words() {
+    (name, some(choices)) = word.cut('=')
+      else fail BadFamily { message: "expected AXIS=CHOICE, but found '{word}'" }
+
+    axis = Axis.from_name(name) else {
+      axes = Axis.all.map(each => each.name).join(", ")
+      fail BadFamily { message: "there's no axis '{name}': the axes are {axes}" }
+    }
+
+    if named.has(axis) { fail BadFamily { message: "{name} is given twice" } }
+    named.push(axis)
+    masks[Int(axis)] = parse_mask(axis, choices)
+  }
+
+  Family { masks }
+}
+
+fn parse_mask(axis: Axis, text: Str) -> u8 fails BadFamily {
+  if text == "any" { return full_mask(axis) }
+
+  names = axis.choices().map(choice => choice.name)
+  var mask = u8(0)
+  for name in text.split(',') {
+    choice = names.find_where(each => each == name) else fail BadFamily {
+      message: "{axis.name} can't be '{name}': its choices are {names.join(", ")}",
+    }
+
+    mask |= bit(choice)
+  }
+
+  mask
+}
+
+fn Family.axis_text(self, axis: Axis) -> Text {
+  if @masks[Int(axis)] == full_mask(axis) { return "any" }
+
+  var names = List<Text>()
+  for i, choice in axis.choices() {
+    if @allows(axis, i) { names.push(choice.name) }
+  }
+
+  names.join(",")
+}
+
+pub Family is Shown {
+  fn text(self) -> Text {
+    Axis.all.map(axis => "{axis.name}={@axis_text(axis)}").join(" ")
+  }
+}
+
+// Returns families that don't overlap, and that hold just these conventions between them. That lets
+// a report list hundreds of ties in a few lines.
+pub fn group(listed: [Convention]) -> List<Family> {
+  var families = listed.map(convention => Family.of(convention))
+  for axis in reverse 0..Axis.all.size {
+    // Families that agree on every other axis can be joined on this one.
+    var joined = Map<[u8; 5], Family>()
+    for family in families {
+      var others = copy family.masks
+      others[axis] = 0
+      joined.get_or_insert(others, family).masks[axis] |= family.masks[axis]
+    }
+
+    families = joined.values()
+  }
+
+  families
+}
