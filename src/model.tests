@@ -1,0 +1,86 @@
+// A slow, plain rasterizer that asks about one pixel at a time. It shares no arithmetic with the
+// real one, and has to stay that way.
+import ./convention { Convention, Edges, Vertices }
+import ./picture { Picture }
+import ./scene { Point, Scene, Shape }
+
+data Spot { x: i128, y: i128 }
+
+pub fn draw(scene: Scene, convention: Convention) -> Picture {
+  shift = if convention.centers is :half { 8 } else { 0 }
+  var canvas = Picture(scene.width, scene.height)
+  for y in 0..scene.height {
+    for x in 0..scene.width {
+      center = Spot { x: 16 * x + shift, y: 16 * y + shift }
+      if scene.shapes.any(shape => covers(shape, center, convention)) { canvas.set(x, y) }
+    }
+  }
+
+  canvas
+}
+
+fn covers(shape: Shape, center: Spot, convention: Convention) -> Bool {
+  rule = convention.vertices
+  match shape {
+    :triangle(a, b, c) => {
+      in_triangle(rounded(a, rule), rounded(b, rule), rounded(c, rule), center, convention.edges)
+    }
+    :line(_, _) => false
+  }
+}
+
+fn rounded(point: Point, rule: Vertices) -> Spot {
+  Spot { x: round_coordinate(point.x, rule), y: round_coordinate(point.y, rule) }
+}
+
+// Sixteenths are exact in a float.
+fn round_coordinate(sixteenths: Int, rule: Vertices) -> Int {
+  value = F64(sixteenths) / 16.0
+  is_tie = value - value.floor() == 0.5
+  whole = match rule {
+    :exact => value
+    :floor => value.floor()
+    :truncate => if value < 0.0 { value.ceil() } else { value.floor() }
+    :nearest => (value + 0.5).floor()
+    :even => if is_tie { 2.0 * (value / 2.0).round() } else { value.round() }
+  }
+
+  (whole * 16.0).to_int() else panic("a coordinate is finite")
+}
+
+fn cross(a: Spot, b: Spot, c: Spot) -> i128 {
+  (b.x - a.x) * (c.y - a.y) - (b.y - a.y) * (c.x - a.x)
+}
+
+// A center is inside if, for each edge, it's on the same side as the third corner.
+fn in_triangle(a: Spot, b: Spot, c: Spot, center: Spot, rule: Edges) -> Bool {
+  cross(a, b, c) != 0 and [(a, b, c), (b, c, a), (c, a, b)].all(((from, to, third)) => {
+    side = cross(from, to, center)
+    if side == 0 {
+      owns(from, to, third, center, rule)
+    } else {
+      (side > 0) == (cross(from, to, third) > 0)
+    }
+  })
+}
+
+// Top-left owns a center on an edge if a nudge to the right takes it inside, or failing that, down.
+fn owns(from: Spot, to: Spot, third: Spot, center: Spot, rule: Edges) -> Bool {
+  (right, down) = match rule {
+    :top_left => (1, 1)
+    :top_right => (-1, 1)
+    :bottom_left => (1, -1)
+    :bottom_right => (-1, -1)
+    :inclusive => return true
+    :exclusive => return false
+  }
+
+  sideways = cross(from, to, Spot { ..center, x: center.x + right })
+  side = if sideways != 0 {
+    sideways
+  } else {
+    cross(from, to, Spot { ..center, y: center.y + down })
+  }
+
+  (side > 0) == (cross(from, to, third) > 0)
+}

@@ -1,0 +1,18 @@
+// The reference rasterizers.
+import ./convention { Convention }
+import ./grid { Grid }
+import ./picture { Picture }
+import ./scene { Scene }
+import ./triangle
+
+pub fn draw(scene: Scene, convention: Convention) -> Picture {
+  grid = Grid { centers: convention.centers, vertices: convention.vertices }
+  var canvas = Picture(scene.width, scene.height)
+  for shape in scene.shapes {
+    if shape is :triangle(a, b, c) {
+      triangle.draw(edit canvas, grid.place(a), grid.place(b), grid.place(c), convention.edges)
+    }
+  }
+
+  canvas
+}

@@ -1,0 +1,67 @@
+import random
+import ./art { to_art }
+import ./convention { Edges, conventions }
+import ./model
+import ./scene { Point, Shape, parse }
+
+fn art_of(text: Str, convention: Convention) -> Text { to_art(draw(parse(text)[0], convention)) }
+
+test "each edge rule, on a triangle whose corners are pixel centers" {
+  corner = "scene 3 3\ntriangle 0.5 0.5 2.5 0.5 0.5 2.5"
+  expect art_of(corner, Convention { edges: :top_left }) == "##. #.. ..."
+  expect art_of(corner, Convention { edges: :top_right }) == ".## .#. ..."
+  expect art_of(corner, Convention { edges: :bottom_left }) == "... #.. ..."
+  expect art_of(corner, Convention { edges: :bottom_right }) == "... .#. ..."
+  expect art_of(corner, Convention { edges: :inclusive }) == "### ##. #.."
+  expect art_of(corner, Convention { edges: :exclusive }) == "... ... ..."
+  expect art_of(corner, Convention { centers: :integer }) == "... .#. ..."
+}
+
+test "a triangle with no area draws nothing" {
+  flat = "scene 3 1\ntriangle 0.5 0.5 1.5 0.5 2.5 0.5"
+  expect art_of(flat, Convention { edges: each(Edges.all) }) == "..."
+}
+
+// Mostly on half pixels near the canvas, so that ties are common, but sometimes as far as can be.
+fn any_coordinate(edit rng: random.Rng, side: Int) -> Int {
+  match rng.below(12) {
+    0 => 16_000_000 * (2 * rng.below(2) - 1)
+    1 => rng.between(-16_000_000, 16_000_000)
+    2..=4 => rng.between(-32, 16 * side + 32)
+    else => 8 * rng.between(-4, 2 * side + 4)
+  }
+}
+
+fn any_point(edit rng: random.Rng, canvas: Scene) -> Point {
+  Point { x: any_coordinate(edit rng, canvas.width), y: any_coordinate(edit rng, canvas.height) }
+}
+
+fn any_canvas(edit rng: random.Rng) -> Scene {
+  width = if rng.chance(0.05) { 130 } else { rng.between(1, 6) }
+  Scene { width, height: rng.between(1, 6), shapes: [] }
+}
+
+test "triangles match the plain rasterizer" (seed: u32) {
+  var rng = random.new(seed)
+  for _ in 0..50 {
+    var scene = any_canvas(edit rng)
+    corners = List.filled_by(3, _ => any_point(edit rng, scene))
+    scene.shapes.push(:triangle(corners[0], corners[1], corners[2]))
+    convention = conventions[rng.below(conventions.size)]
+    expect to_art(draw(scene, convention)) == to_art(model.draw(scene, convention))
+  }
+}
+
+test "a fan that covers the canvas draws each pixel exactly once" (x: u8, y: u8) {
+  convention = Convention { edges: each(Edges.top_left, :top_right, :bottom_left, :bottom_right) }
+  hub = Point { x: 8 * Int(x % 13), y: 8 * Int(y % 13) }
+  rim = [(-8, -8), (56, -8), (104, -8), (104, 56), (104, 104), (-8, 104)].map(
+    ((across, down)) => Point { x: across, y: down }
+  )
+  pieces = List.filled_by(rim.size, i => {
+    slice = Shape.triangle(hub, rim[i], rim[(i + 1) % rim.size])
+    draw(Scene { width: 6, height: 6, shapes: [slice] }, convention)
+  })
+
+  for i in 0..36 { expect pieces.count(piece => piece.at(i % 6, i / 6)) == 1 }
+}
