@@ -25,7 +25,7 @@ fn covers(shape: Shape, center: Spot, convention: Convention) -> Bool {
     :triangle(a, b, c) => {
       in_triangle(rounded(a, rule), rounded(b, rule), rounded(c, rule), center, convention.edges)
     }
-    :line(_, _) => false
+    :line(start, end) => on_line(rounded(start, rule), rounded(end, rule), center, convention)
   }
 }
 
@@ -84,3 +84,34 @@ fn owns(from: Spot, to: Spot, third: Spot, center: Spot, rule: Edges) -> Bool {
 
   (side > 0) == (cross(from, to, third) > 0)
 }
+
+fn on_line(start: Spot, end: Spot, center: Spot, convention: Convention) -> Bool {
+  (across, down) = (end.x - start.x, end.y - start.y)
+  if down * down > across * across {
+    return on_line(flipped(start), flipped(end), flipped(center), convention)
+  }
+
+  if center.x < min(start.x, end.x) or center.x > max(start.x, end.x) { return false }
+  if center.x == start.x and convention.ends is :end | :neither { return false }
+  if center.x == end.x and convention.ends is :start | :neither { return false }
+
+  // The line passes `gap / (2 * half)` pixels below this center.
+  scale = if across == 0 { 1 } else { across }
+  sign = if scale < 0 { -1 } else { 1 }
+  gap = sign * ((start.y - center.y) * scale + (center.x - start.x) * down)
+  half = 8 * sign * scale
+  row = center.y / 16
+  is_near = -half < gap < half
+  (wins_as_high, wins_as_low) = (gap == -half, gap == half)
+  match convention.rounding {
+    :high => is_near or wins_as_high
+    :low => is_near or wins_as_low
+    :start => is_near or if start.y < end.y { wins_as_low } else { wins_as_high }
+    :end => is_near or if end.y < start.y { wins_as_low } else { wins_as_high }
+    :even => is_near or (wins_as_high or wins_as_low) and row % 2 == 0
+    :floor => 0 <= gap < 2 * half
+    :cast => (row * 2 * half + gap + half) / (2 * half) == row
+  }
+}
+
+fn flipped(spot: Spot) -> Spot { Spot { x: spot.y, y: spot.x } }

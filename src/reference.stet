@@ -1,6 +1,7 @@
 // The reference rasterizers.
 import ./convention { Convention }
 import ./grid { Grid }
+import ./line
 import ./picture { Picture }
 import ./scene { Scene }
 import ./triangle
@@ -9,8 +10,19 @@ pub fn draw(scene: Scene, convention: Convention) -> Picture {
   grid = Grid { centers: convention.centers, vertices: convention.vertices }
   var canvas = Picture(scene.width, scene.height)
   for shape in scene.shapes {
-    if shape is :triangle(a, b, c) {
-      triangle.draw(edit canvas, grid.place(a), grid.place(b), grid.place(c), convention.edges)
+    match shape {
+      :line(start, end) => {
+        line.draw(
+          edit canvas,
+          grid.place(start),
+          grid.place(end),
+          convention.rounding,
+          convention.ends,
+        )
+      }
+      :triangle(a, b, c) => {
+        triangle.draw(edit canvas, grid.place(a), grid.place(b), grid.place(c), convention.edges)
+      }
     }
   }
 

@@ -22,6 +22,36 @@ test "a triangle with no area draws nothing" {
   expect art_of(flat, Convention { edges: each(Edges.all) }) == "..."
 }
 
+test "each rounding rule, on a line with a tie in every other column" {
+  (down, up) = ("scene 5 3\nline 0.5 0.5 4.5 2.5", "scene 5 3\nline 4.5 2.5 0.5 0.5")
+  (high, low) = ("#.... .##.. ...##", "##... ..##. ....#")
+  for either in [down, up] {
+    expect art_of(either, Convention { rounding: :high }) == high
+    expect art_of(either, Convention { rounding: :low }) == low
+    expect art_of(either, Convention { rounding: :floor }) == low
+  }
+
+  expect art_of(down, Convention { rounding: :start }) == low
+  expect art_of(up, Convention { rounding: :start }) == high
+  expect art_of(down, Convention { rounding: :end }) == high
+  expect art_of(up, Convention { rounding: :end }) == low
+  expect art_of(down, Convention { rounding: :even }) == "##... ..#.. ...##"
+}
+
+test "a cast draws what's less than a pixel off the canvas" {
+  leaving = "scene 4 1\nline 0.5 0.5 4.5 -1.5"
+  expect art_of(leaving, Convention { rounding: :high }) == "##.."
+  expect art_of(leaving, Convention { rounding: :cast }) == "###."
+}
+
+test "each endpoint rule, on a steep line and on one of no length" {
+  lines = "scene 2 3\nline 0.5 2.5 0.5 0.5\nline 1.5 1.5 1.5 1.5"
+  expect art_of(lines, Convention { ends: :both }) == "#. ## #."
+  expect art_of(lines, Convention { ends: :start }) == ".. #. #."
+  expect art_of(lines, Convention { ends: :end }) == "#. #. .."
+  expect art_of(lines, Convention { ends: :neither }) == ".. #. .."
+}
+
 // Mostly on half pixels near the canvas, so that ties are common, but sometimes as far as can be.
 fn any_coordinate(edit rng: random.Rng, side: Int) -> Int {
   match rng.below(12) {
@@ -49,6 +79,33 @@ test "triangles match the plain rasterizer" (seed: u32) {
     scene.shapes.push(:triangle(corners[0], corners[1], corners[2]))
     convention = conventions[rng.below(conventions.size)]
     expect to_art(draw(scene, convention)) == to_art(model.draw(scene, convention))
+  }
+}
+
+test "lines match the plain rasterizer" (seed: u32) {
+  var rng = random.new(seed)
+  for _ in 0..50 {
+    var scene = any_canvas(edit rng)
+    ends = List.filled_by(2, _ => any_point(edit rng, scene))
+    scene.shapes.push(:line(ends[0], ends[1]))
+    convention = conventions[rng.below(conventions.size)]
+    expect to_art(draw(scene, convention)) == to_art(model.draw(scene, convention))
+  }
+}
+
+test "shapes that span the whole range of coordinates match the plain rasterizer" {
+  scenes = parse("""
+    scene 3 3
+    line -1000000 -999999.5 1000000 1000000
+    scene 3 3
+    line 999999.9375 1000000 -999999.9375 -1000000
+    scene 3 3
+    triangle -1000000 -1000000 1000000 1000000 -1000000 1000000
+    """)
+  for scene in scenes {
+    for convention in conventions {
+      expect draw(scene, convention) == model.draw(scene, convention)
+    }
   }
 }
 
