@@ -38,6 +38,14 @@ pub fn Picture.set(edit self, x: Int, y: Int) {
   @words[y * words_for(@width) + x / 64] |= bit_for(x)
 }
 
+// Replaces the 64 pixels that start at (x, y). Bits that fall past the end of the row are ignored.
+pub fn Picture.store(edit self, x: Int, y: Int, bits: u64) {
+  require 0 <= x < @width, x % 64 == 0, 0 <= y < @height
+
+  padding = max(x + 64 - @width, 0)
+  @words[y * words_for(@width) + x / 64] = bits & (u64.max_value() <<% padding)
+}
+
 // Sets the pixels of row y from `left` to `right`, inclusive.
 pub fn Picture.fill_span(edit self, y: Int, left: Int, right: Int) {
   require 0 <= left <= right < @width, 0 <= y < @height

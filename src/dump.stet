@@ -1,0 +1,161 @@
+// An entrant's pixel dump: a PBM picture for each scene, one after another, where 1 means drawn.
+// Each has a header, `P1 WIDTH HEIGHT` or `P4 WIDTH HEIGHT`. P1 then has a digit for each pixel,
+// with any white space. P4 has one byte of white space, and then rows of bits, each padded to a
+// byte.
+
+// Entrants' programs write these bytes, so they could be anything.
+must not panic
+
+import ./picture { Picture }
+import ./scene { Scene }
+
+pub type Problem = missing | bad_header | wrong_size(Int, Int) | bad_pixel | cut_short | extra
+
+// `scene` counts from 0. Extra data is blamed on the last scene.
+pub data Damage { scene: Size, offset: Size, problem: Problem }
+
+pub Damage is Shown {
+  fn text(self) -> Text {
+    name = "picture {@scene + 1}"
+    what = match @problem {
+      :missing => "{name} is missing"
+      :bad_header => "{name} doesn't begin with P1 or P4, a width and a height"
+      :wrong_size(width, height) => "{name} is {width} by {height}, which isn't its scene's size"
+      :bad_pixel => "{name} has a pixel that isn't 0 or 1"
+      :cut_short => "{name} has too few pixels"
+      :extra => "there's more after {name}, which should be the last"
+    }
+
+    "{what} (at byte {@offset})"
+  }
+}
+
+// Whether there's one picture for each scene, of that scene's size.
+pub spec fn fits(pictures: [Picture], scenes: [Scene]) -> Bool {
+  pictures.size == scenes.size and every i in 0..scenes.size {
+    pictures[i].width == scenes[i].width and pictures[i].height == scenes[i].height
+  }
+}
+
+pub fn parse(bytes: [u8], scenes: [Scene]) -> List<Picture> fails Damage {
+  require scenes.size > 0
+
+  claim if succeeds { fits(result, scenes) }
+
+  var reader = Reader { bytes, at: 0 }, pictures = List<Picture>()
+  for i, scene in scenes {
+    drawn = reader.picture(scene) catch problem {
+      fail Damage { scene: i, offset: reader.at, problem }
+    }
+
+    pictures.push(drawn)
+  }
+
+  reader.skip_blanks()
+  if reader.at < bytes.size {
+    fail Damage { scene: scenes.size - 1, offset: reader.at, problem: :extra }
+  }
+
+  pictures
+}
+
+const spaces = ascii_set(" \t\r\n")
+const digits = ascii_set("0123456789")
+
+type Reader { bytes: [u8], at: Size } where at <= bytes.size
+
+fn Reader.picture(edit self, scene: Scene) -> Picture fails Problem {
+  claim if succeeds {
+    result.width == scene.width and result.height == scene.height
+  }
+
+  @skip_blanks()
+  if @at == @bytes.size { fail :missing }
+  ['P', kind] = @bytes.slice(@at, @at + 2) else fail :bad_header
+  if kind is not '1' | '4' { fail :bad_header }
+  @at += 2
+  width = @number()
+  height = @number()
+  if width != scene.width or height != scene.height { fail :wrong_size(width, height) }
+
+  if kind == '4' {
+    separator = @bytes.get(@at) else fail :cut_short
+    if not spaces.has(separator) { fail :bad_header }
+    @at += 1
+  }
+
+  var drawn = Picture(scene.width, scene.height)
+  for y in 0..scene.height {
+    for x in 0..scene.width by 64 {
+      count = min(scene.width - x, 64)
+      drawn.store(x, y, if kind == '1' { @plain_pixels(count) } else { @raw_pixels(count) })
+    }
+  }
+
+  drawn
+}
+
+// Skips white space, and comments that run from # to the end of a line.
+fn Reader.skip_blanks(edit self) {
+  @at = @bytes.skip(@at, spaces)
+  while @bytes.get(@at) == '#' {
+    @at += @bytes[@at..].find_or_end('\n')
+    @at = @bytes.skip(@at, spaces)
+  }
+}
+
+fn Reader.number(edit self) -> Int fails Problem {
+  @skip_blanks()
+  end = @bytes.skip(@at, digits)
+  number = @bytes[@at..end].to_int() else fail :bad_header
+  @at = end
+  number
+}
+
+type WordPixels = Int where 1 <= it <= 64
+
+// Returns the next pixels of a P1 picture, starting from the highest bit.
+fn Reader.plain_pixels(edit self, count: WordPixels) -> u64 fails Problem {
+  var bits = u64(0), found = 0
+  while found < count {
+    byte = @bytes.get(@at) else fail :cut_short
+    if byte | 1 == '1' {
+      bits = (bits <<% 1) | u64(byte & 1)
+      found += 1
+      @at += 1
+    } else if spaces.has(byte) {
+      @at += 1
+    } else if byte == '#' {
+      @skip_blanks()
+    } else {
+      fail if byte == 'P' { :cut_short } else { :bad_pixel }
+    }
+  }
+
+  bits <<% (64 - count)
+}
+
+// Returns the next pixels of a P4 picture, starting from the highest bit, and any padding after
+// them.
+fn Reader.raw_pixels(edit self, count: WordPixels) -> u64 fails Problem {
+  size = count.ceil_div(8)
+  packed = @bytes.slice(@at, @at + size) else fail :cut_short
+  @at += size
+  var word = [u8(0); 8]
+  word[..size].copy_from(packed)
+  word.load_be64(0)
+}
+
+// Writes a picture as P1, with a line for each row.
+pub fn write(drawn: Picture) -> Text {
+  var text = "P1\n{drawn.width} {drawn.height}\n"
+  for y in 0..drawn.height {
+    for x in 0..drawn.width {
+      text.push(if drawn.at(x, y) { '1' } else { '0' })
+    }
+
+    text.push('\n')
+  }
+
+  text
+}

@@ -1,0 +1,46 @@
+import ./art { from_art }
+
+fn canvases(sizes: [(Int, Int)]) -> List<Scene> {
+  sizes.map(((width, height)) => Scene { width, height, shapes: [] })
+}
+
+test "plain and raw pictures can be mixed, with comments and any spacing" {
+  bytes = concat(["# mine\nP1\r\n3 2 # size\n1 0\t1# row\n010P4 2 2\n", [0x80, 0x40], "\n# done"])
+  expect parse(bytes, canvases([(3, 2), (2, 2)])) == [from_art("#.# .#."), from_art("#. .#")]
+}
+
+test "raw bytes that look like white space or a comment are pixels" {
+  expect parse("P4 8 2\n\n#", canvases([(8, 2)])) == [from_art("....#.#. ..#...##")]
+}
+
+test "the bits that pad a raw row are ignored" {
+  bytes = concat(["P4 67 1\n", [u8(0xFF); 9]])
+  expect parse(bytes, canvases([(67, 1)])) == [from_art("#".repeat(67))]
+}
+
+fn complaint(text: Str) -> Text {
+  _ = parse(text, canvases([(2, 1), (1, 1)])) catch damage { return "{damage}" }
+  "accepted"
+}
+
+test complaint {
+  "P1 2 1 10 P1 1 1 1"  => "accepted"
+  ""                    => "picture 1 is missing (at byte 0)"
+  "P1 2 1 10\n"         => "picture 2 is missing (at byte 10)"
+  "P2 2 1 10"           => "picture 1 doesn't begin with P1 or P4, a width and a height (at byte 0)"
+  "P1 -2 1 10"          => "picture 1 doesn't begin with P1 or P4, a width and a height (at byte 3)"
+  "P4 2 1x0"            => "picture 1 doesn't begin with P1 or P4, a width and a height (at byte 6)"
+  "P1 1 2 10"           => "picture 1 is 1 by 2, which isn't its scene's size (at byte 6)"
+  "P1 2 1 12"           => "picture 1 has a pixel that isn't 0 or 1 (at byte 8)"
+  "P1 2 1 1 P1 1 1 1"   => "picture 1 has too few pixels (at byte 9)"
+  "P4 2 1\n"            => "picture 1 has too few pixels (at byte 7)"
+  "P1 2 1 10 P1 1 1 11" => "there's more after picture 2, which should be the last (at byte 18)"
+}
+
+type Width = Int where 1 <= it <= 200
+
+test "what's written reads back the same" (width: Width, dots: List<u16>) {
+  var drawn = Picture(width, 3)
+  for dot in dots { drawn.set(Int(dot) / 3 % width, Int(dot) % 3) }
+  expect parse(write(drawn), canvases([(width, 3)])) == [drawn]
+}
