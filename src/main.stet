@@ -5,19 +5,29 @@ import system
 import ./convention { Axis, Convention }
 import ./dump
 import ./family { Family }
+import ./generator
+import ./picture { Side }
 import ./reference
 import ./scene { Scene }
 
 // Judges pictures of lines and triangles against a family of exact reference rasterizers.
 type Command =
+  | scenes(SceneOptions)                       // print scenes for entrants to draw
   | draw(scenes: cli.FileOrDash, DrawOptions)  // print a reference rasterizer's pixel dump
   | rules                                      // list the conventions and mistakes
+
+data SceneOptions {
+  seed: u64 = 1,      // the same seed gives the same scenes
+  count: Size = 200,  // how many random scenes follow the fixed ones
+  size: Side = 16,    // the longest side of a random scene, in pixels
+}
 
 data DrawOptions {
   convention: Text?,  // such as "centers=integer ends=start"; other axes take their first choice
 }
 
 Command is cli.Cli
+SceneOptions is cli.Cli
 DrawOptions is cli.Cli { convention as "--as CONVENTION" }
 
 // Something is wrong with the contest's own options or scenes.
@@ -41,6 +51,7 @@ fn complain(message: Str) -> u8 {
 
 fn run(command: Command) -> u8 {
   match command {
+    :scenes(options) => print_scenes(options)
     :draw(file, options) => {
       convention = parse_convention(options.convention else "")
       scenes = read_scenes(file)
@@ -52,6 +63,15 @@ fn run(command: Command) -> u8 {
   }
 
   0
+}
+
+fn print_scenes(options: SceneOptions) {
+  io.with_stdout(add => {
+    for probe in generator.probes { add(probe.text()) }
+    for i in 0..options.count {
+      add(generator.random_scene(options.seed, i, options.size).text())
+    }
+  })
 }
 
 fn parse_convention(text: Str) -> Convention {

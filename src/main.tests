@@ -12,6 +12,17 @@ fn refusal(message: Str) -> CommandResult {
   CommandResult { exit_code: 2, stderr: "rasterjudge: {message}\n" }
 }
 
+test "scenes prints the probes, and then random scenes that the seed repeats" with scenarios {
+  with_tool(() => {
+    printed = run_command("scenes --seed 7 --count 30").stdout
+    expect scene.parse(printed).size == generator.probes.size + 30
+    expect scene.parse(run_command("scenes --count 0").stdout) == generator.probes
+    expect run_command("scenes --seed 7 --count 30").stdout == printed
+    expect run_command("scenes --seed 8 --count 30").stdout != printed
+    expect run_command("scenes --size 4097").exit_code == 2
+  })
+}
+
 test "draw prints a dump under the convention that's named" with scenarios {
   with_tool(() => {
     expect run_command("draw scenes") == CommandResult { stdout: top_left_dump }
