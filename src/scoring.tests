@@ -1,0 +1,41 @@
+import random
+import ./generator
+import ./picture { count_mismatches }
+
+// Draws every scene under every convention.
+fn plain_scores(scenes: [Scene], pictures: [Picture]) -> List<Score> {
+  conventions.map(convention => {
+    var mismatches = 0
+    for i, scene in scenes {
+      mismatches += count_mismatches(reference.draw(scene, convention), pictures[i])
+    }
+
+    Score { convention, mismatches }
+  })
+}
+
+// A random convention's pictures, each with a stray pixel.
+fn sloppy_dump(edit rng: random.Rng, scenes: [Scene]) -> List<Picture> {
+  convention = conventions[rng.below(conventions.size)]
+  scenes.map(scene => {
+    var drawn = reference.draw(scene, convention)
+    drawn.set(rng.below(scene.width), rng.below(scene.height))
+    drawn
+  })
+}
+
+test "the scores are those of drawing each convention separately" (seed: u64) {
+  var rng = random.new(seed)
+
+  // The second scene mixes lines and triangles, and the third often has two words in a row.
+  scenes = [
+    generator.random_scene(seed, rng.below(10), 8),
+    generator.random_scene(seed, 7 * rng.below(10) + 6, 5),
+    Scene { ..generator.random_scene(seed, 6, 100), height: 4 },
+    Scene { width: 2, height: 2, shapes: [] },
+  ]
+  dumps = [sloppy_dump(edit rng, scenes), sloppy_dump(edit rng, scenes)]
+  expect score_all(scenes, dumps) == dumps.map(pictures => plain_scores(scenes, pictures))
+}
+
+expect score_all(generator.probes, []).is_empty()
