@@ -1,0 +1,76 @@
+import ./convention { conventions }
+import ./generator { probes }
+import ./scene { parse }
+
+fn drawn(scenes: [Scene], convention: Convention) -> List<Picture> {
+  scenes.map(scene => reference.draw(scene, convention))
+}
+
+fn judge(
+  scenes: [Scene],
+  pictures: List<Picture>,
+  permitted: Family = Family.standard(),
+) -> Verdict {
+  decide(scenes, pictures, scoring.score_all(scenes, [pictures])[0], permitted)
+}
+
+test "on the probes, every permitted convention passes as itself, and every mistake is found and fails" {
+  set_time_limit(120s)
+  standard = Family.standard()
+  all_scores = scoring.score_all(probes, conventions.map(convention => drawn(probes, convention)))
+  for i, convention in conventions {
+    verdict = decide(probes, drawn(probes, convention), all_scores[i], standard)
+    expect verdict.best.mismatches == 0 and verdict.best.conventions.has(convention)
+    if standard.has(convention) {
+      expect verdict.best.conventions == [convention] and verdict.outcome == :passed(convention)
+    } else {
+      expect verdict.outcome is :failed(shown)
+        and standard.has(shown.convention)
+        and shown.count > 0
+    }
+  }
+}
+
+test "one stray pixel fails, and is the mismatch that's reported" (
+  convention: Convention,
+  index: u8,
+  position: u8,
+) {
+  // With the probes three times over, no other convention comes as close.
+  scenes = probes + probes + probes
+  var pictures = drawn(scenes, convention)
+  at = Int(index) % scenes.size
+  edit spoiled = pictures[at]
+  (x, y) = (Int(position) % spoiled.width, Int(position) / 8 % spoiled.height)
+  expected = spoiled.at(x, y)
+  spoiled.store(0, y, spoiled.words[y] ^ (u64(1) << (63 - x)))
+
+  verdict = judge(scenes, pictures)
+  expect verdict.best.mismatches == 1 and verdict.best.conventions.has(convention)
+  expect verdict.outcome is :failed(shown)
+    and (shown.scene, shown.count) == (at, 1)
+    and shown.first == [Mismatch { x, y, expected, submitted: not expected }]
+}
+
+test "switching between permitted conventions fails, and both are listed" {
+  scenes = parse("scene 3 1\nline 0.5 0.5 2.5 0.5\nscene 3 1\nline 0.5 0.5 2.5 0.5")
+  pictures = drawn(scenes[..1], Convention {}) + drawn(scenes[1..], Convention { ends: :start })
+  verdict = judge(scenes, pictures)
+  expect verdict.outcome is :failed(_) and verdict.best.mismatches == 1
+  expect verdict.best.conventions.has(Convention {})
+  expect verdict.best.conventions.has(Convention { ends: :start })
+}
+
+test "the scene that's shown has the fewest shapes, then the smallest canvas, then comes first" {
+  scenes = parse("scene 1 1\nline 9 9 9 9\nscene 3 2\nscene 1 1\nscene 1 4\nscene 2 2")
+  var pictures = drawn(scenes, Convention {})
+  for i in [0, 1, 3, 4] { pictures[i].set(0, 0) }
+  expect judge(scenes, pictures).outcome is :failed(shown) and shown.scene == 3
+}
+
+test "the contest decides what's permitted" {
+  overlapping = Convention { edges: :inclusive }
+  permitted = Family.of(overlapping)
+  expect judge(probes, drawn(probes, overlapping), permitted).outcome == :passed(overlapping)
+  expect judge(probes, drawn(probes, Convention {}), permitted).outcome is :failed(_)
+}
