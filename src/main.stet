@@ -1,20 +1,25 @@
 // The command line. Only this module reads files or prints.
 import cli
 import io
+import printf
 import system
 import ./convention { Axis, Convention }
 import ./dump
 import ./family { Family }
 import ./generator
-import ./picture { Side }
+import ./picture { Picture, Side }
 import ./reference
+import ./report
 import ./scene { Scene }
+import ./scoring
+import ./verdict
 
 // Judges pictures of lines and triangles against a family of exact reference rasterizers.
 type Command =
-  | scenes(SceneOptions)                       // print scenes for entrants to draw
+  | scenes(SceneOptions)  // print scenes for entrants to draw
   | draw(scenes: cli.FileOrDash, DrawOptions)  // print a reference rasterizer's pixel dump
-  | rules                                      // list the conventions and mistakes
+  | judge(scenes: cli.FileOrDash, dumps: DumpFiles, JudgeOptions)  // judge entrants' pixel dumps
+  | rules  // list the conventions and mistakes
 
 data SceneOptions {
   seed: u64 = 1,      // the same seed gives the same scenes
@@ -26,13 +31,21 @@ data DrawOptions {
   convention: Text?,  // such as "centers=integer ends=start"; other axes take their first choice
 }
 
+data JudgeOptions {
+  permit: Text?,  // such as "centers=half ends=both,start"; other axes keep what `rules` permits
+}
+
+type DumpFiles = List<cli.File> where it.size > 0
+
 Command is cli.Cli
 SceneOptions is cli.Cli
 DrawOptions is cli.Cli { convention as "--as CONVENTION" }
+JudgeOptions is cli.Cli { permit as "--permit CHOICES" }
 
 // Something is wrong with the contest's own options or scenes.
 type Trouble { message: Text }
 
+const failed_code: u8 = 1
 const trouble_code: u8 = 2
 
 fn main() -> u8 {
@@ -58,6 +71,13 @@ fn run(command: Command) -> u8 {
       io.with_stdout(
         add => for each in scenes { add(dump.write(reference.draw(each, convention))) }
       )
+    }
+    :judge(file, dumps, options) => {
+      permitted = Family.standard().amended(options.permit else "") catch e {
+        fail Trouble { message: "--permit: {e.message}" }
+      }
+
+      return judge(read_scenes(file), dumps, permitted)
     }
     :rules => print_rules()
   }
@@ -86,6 +106,43 @@ fn parse_convention(text: Str) -> Convention {
 fn read_scenes(file: cli.FileOrDash) -> List<Scene> {
   text = io.reader_or_stdin(file.path()).read_all()
   scene.parse(text) catch e { fail Trouble { message: "{file.text()}: {e}" } }
+}
+
+// A dump that's been read is at this position in the list of those that are scored.
+type Entry = scored(Size) | damaged(dump.Damage) | unreadable(io.Error)
+
+// Reports on each dump in turn, and returns the exit code.
+fn judge(scenes: [Scene], files: [cli.File], permitted: Family) -> u8 {
+  var dumps = List<List<Picture>>()
+  entries = files.map(file => read_entry(file, scenes, edit dumps))
+  scores = scoring.score_all(scenes, dumps)
+
+  var code: u8 = 0
+  for i, entry in entries {
+    name = printf.replace_control_chars(files[i].text())
+    match entry {
+      :scored(at) => {
+        decided = verdict.decide(scenes, dumps[at], scores[at], permitted)
+        has_passed = decided.outcome is :passed(_)
+        Console.print("{name}: {if has_passed { "PASS" } else { "FAIL" }}")
+        Console.print(report.explain(decided, scenes, dumps[at], permitted))
+        if not has_passed { code = max(code, failed_code) }
+      }
+      :damaged(damage) => {
+        Console.print("{name}: FAIL\n  The dump can't be judged: {damage}.\n")
+        code = max(code, failed_code)
+      }
+      :unreadable(error) => code = complain("{error}")
+    }
+  }
+
+  code
+}
+
+fn read_entry(file: cli.File, scenes: [Scene], edit dumps: List<List<Picture>>) -> Entry {
+  bytes = io.reader(file.path()).read_all() catch error { return :unreadable(error) }
+  dumps.push(dump.parse(bytes, scenes) catch damage { return :damaged(damage) })
+  :scored(dumps.size - 1)
 }
 
 fn print_rules() {

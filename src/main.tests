@@ -1,5 +1,5 @@
 // These tests run the real main on a simulated machine.
-import server/scenarios { CommandResult, run_command }
+import server/scenarios { CommandResult, run_command, write_file }
 
 const two_scenes = "scene 3 3\ntriangle 0.5 0.5 2.5 0.5 0.5 2.5\nscene 3 1\nline 0.5 0.5 2.5 0.5\n"
 const top_left_dump = "P1\n3 3\n110\n100\n000\nP1\n3 1\n111\n"
@@ -48,5 +48,100 @@ test "rules says which choices are mistakes" with scenarios {
     listing = run_command("rules").stdout
     expect listing.contains("\n  top-left      permitted  a triangle owns")
     expect listing.contains("\n  neither       mistake    a line leaves out")
+  })
+}
+
+test "a pass lists every convention that fits" with scenarios {
+  stdout = """
+    ann: PASS
+      Every pixel of 2 scenes is explained by:
+        centers=half vertices=exact edges=top-left rounding=high,low,start,end,even ends=both
+        centers=half vertices=exact edges=top-left rounding=floor,cast ends=both (not permitted)
+        centers=integer vertices=floor,truncate,even edges=top-left rounding=any ends=both (not permitted)
+        (28 combinations fit equally well.)
+
+
+    """
+  with_tool(() => {
+    write_file("ann", top_left_dump)
+    expect run_command("judge scenes ann") == CommandResult { stdout }
+  })
+}
+
+test "a failure names the mistake, and shows a scene where it matters" with scenarios {
+  stdout = """
+    bo: FAIL
+      Every pixel of 2 scenes is explained by:
+        centers=half vertices=exact edges=inclusive rounding=any ends=both (not permitted)
+          edges=inclusive: a triangle owns the centers on all its edges, so neighbors overlap
+        centers=integer vertices=floor,truncate,even edges=inclusive rounding=any ends=both (not permitted)
+          vertices=floor: coordinates are rounded down to whole numbers
+          vertices=truncate: coordinates are rounded toward zero, as a cast to int does
+          vertices=even: coordinates are rounded to whole numbers, with halves going to the even one
+          edges=inclusive: a triangle owns the centers on all its edges, so neighbors overlap
+        (28 combinations fit equally well.)
+      The closest permitted convention, with 3 pixels wrong, is:
+        centers=half vertices=exact edges=top-left,top-right rounding=high,low,start,end,even ends=both
+        (10 combinations fit equally well.)
+
+      Compared with centers=half vertices=exact edges=top-left rounding=high ends=both,
+      the simplest scene that disagrees is number 1:
+        scene 3 3
+        triangle 0.5 0.5 2.5 0.5 0.5 2.5
+
+               0   1   2
+           0 ### ### +++
+             ### ### +++
+           1 ### +++   .
+             ### +++
+           2 +++   .   .
+             +++
+        ### in both   +++ only submitted   --- only expected
+
+        (2, 0): expected 0, submitted 1
+        (1, 1): expected 0, submitted 1
+        (0, 2): expected 0, submitted 1
+
+
+    """
+  with_tool(() => {
+    write_file("bo", "P1 3 3 111 110 100 P1 3 1 111")
+    expect run_command("judge scenes bo") == CommandResult { exit_code: 1, stdout }
+    expect run_command("judge scenes bo --permit edges=inclusive").stdout.starts_with("bo: PASS\n")
+    expect run_command("judge scenes bo --permit centers=corner")
+      == refusal("--permit: centers can't be 'corner': its choices are half, integer")
+  })
+}
+
+test "pixels that no convention explains are counted, and the first ten are listed" with scenarios {
+  with_tool(() => {
+    write_file("cy", "P1 4 3 1111 1111 1111")
+    result = run_command("judge - cy", input: "scene 4 3")
+    expect result.exit_code == 1
+    expect result.stdout.starts_with(
+      "cy: FAIL\n  No convention explains every pixel. The best fit, with 12 pixels wrong, is:\n"
+    )
+    expect result.stdout.contains("(1680 combinations fit equally well.)")
+    expect result.stdout.ends_with("    (1, 2): expected 0, submitted 1\n    and 2 more\n\n")
+  })
+}
+
+test "a damaged or missing dump changes nobody else's report" with scenarios {
+  with_tool(() => {
+    write_file("ann", top_left_dump)
+    write_file("bo", "P1 3 3 111 110 100 P1 3 1 111")
+    write_file("cut", "P1 3 3 110")
+    (ann, bo) = (run_command("judge scenes ann").stdout, run_command("judge scenes bo").stdout)
+    cut = "cut: FAIL\n  The dump can't be judged: picture 1 has too few pixels (at byte 10).\n\n"
+    expect run_command("judge scenes cut ann") == CommandResult { exit_code: 1, stdout: cut + ann }
+    expect run_command("judge scenes ann gone cut bo")
+      == CommandResult { ..refusal("\"gone\": no such file or folder"), stdout: ann + cut + bo }
+  })
+}
+
+test "nobody passes a contest that has no scenes" with scenarios {
+  with_tool(() => {
+    write_file("empty", "")
+    expect run_command("judge empty empty") == refusal("empty: there are no scenes")
   })
 }
