@@ -36,12 +36,23 @@ fn owns_edge(rule: Edges, inward_x: Int, inward_y: Int) -> Bool {
   }
 }
 
+// Two triangles that share an edge neither overlap nor leave a crack along it.
+pub proof fn shared_edge_has_one_owner(from: Vertex, to: Vertex, rule: Edges, x: Int, y: Int) {
+  require from != to, rule is not :inclusive | :exclusive
+
+  claim half_plane(from, to, rule).has(x, y) != half_plane(to, from, rule).has(x, y)
+}
+
 // These ranges hold what any two vertices can give, and keep a row's sums inside an Int.
 type Step = Int where -(1 << 30) <= it <= 1 << 30
 type Level = Int where -(1 << 52) <= it <= 1 << 52
 
 // The pixels for which `per_column * x + per_row * y + at_origin >= 0`.
 data HalfPlane { per_column: Step, per_row: Step, at_origin: Level }
+
+spec fn HalfPlane.has(self, x: Int, y: Int) -> Bool {
+  @per_column * x + @per_row * y + @at_origin >= 0
+}
 
 // The columns from left to right, inclusive. It's empty if right is less than left.
 data Span { left: Int, right: Int }
@@ -61,6 +72,10 @@ fn half_plane(from: Vertex, to: Vertex, rule: Edges) -> HalfPlane {
 
 inline fn HalfPlane.clip(self, span: Span, y: Int) -> Span {
   require 0 <= y < max_side
+
+  claim every x: Int {
+    (result.left <= x <= result.right) == (span.left <= x <= span.right and @has(x, y))
+  }
 
   level = @per_row * y + @at_origin
   if @per_column > 0 {

@@ -2,7 +2,7 @@
 // disagreement always comes from drawing the scenes under it.
 import ./convention { Convention }
 import ./family { Family }
-import ./picture { Mismatch, Picture, count_mismatches, first_mismatches }
+import ./picture { Mismatch, Picture, count_mismatches, first_mismatches, is_real }
 import ./reference
 import ./scene { Scene }
 import ./scoring { Score }
@@ -30,6 +30,21 @@ pub fn decide(scenes: [Scene], pictures: [Picture], scores: [Score], permitted: 
   claim if result.outcome is :passed(convention) {
     permitted.has(convention)
       and every i in 0..scenes.size { reference.draw(scenes[i], convention) == pictures[i] }
+  }
+
+  claim if result.outcome is :failed(shown) {
+    shown.scene < scenes.size
+      and shown.expected == reference.draw(scenes[shown.scene], shown.convention)
+      and shown.expected != pictures[shown.scene]
+      and every mismatch in shown.first { is_real(mismatch, shown.expected, pictures[shown.scene]) }
+  }
+
+  claim if result.outcome is :failed(shown) {
+    every i in 0..scenes.size {
+      if is_simpler(scenes[i], scenes[shown.scene]) {
+        reference.draw(scenes[i], shown.convention) == pictures[i]
+      }
+    }
   }
 
   best = best_fit(scores)
@@ -72,6 +87,15 @@ fn is_simpler(a: Scene, b: Scene) -> Bool {
 // Of scenes that are equally simple, this returns the first.
 fn simplest_disagreement(scenes: [Scene], pictures: [Picture], convention: Convention) -> Size? {
   require pictures.size == scenes.size
+
+  claim if result is some(found) {
+    found < scenes.size and reference.draw(scenes[found], convention) != pictures[found]
+  }
+
+  claim every i in 0..scenes.size {
+    reference.draw(scenes[i], convention) == pictures[i]
+      or result is some(found) and not is_simpler(scenes[i], scenes[found])
+  }
 
   var simplest: Size? = none
   for i, scene in scenes {
