@@ -41,6 +41,7 @@ pub fn parse(bytes: [u8], scenes: [Scene]) -> List<Picture> fails Damage {
   require scenes.size > 0
 
   claim if succeeds { fits(result, scenes) }
+  claim terminates
 
   var reader = Reader { bytes, at: 0 }, pictures = List<Picture>()
   for i, scene in scenes {
@@ -95,14 +96,17 @@ fn Reader.picture(edit self, scene: Scene) -> Picture fails Problem {
   drawn
 }
 
-// Skips white space, and comments that run from # to the end of a line.
+// Skips white space and comments.
 fn Reader.skip_blanks(edit self) {
   @at = @bytes.skip(@at, spaces)
   while @bytes.get(@at) == '#' {
-    @at += @bytes[@at..].find_or_end('\n')
+    @skip_comment()
     @at = @bytes.skip(@at, spaces)
   }
 }
+
+// A comment runs from # to the end of its line.
+fn Reader.skip_comment(edit self) { @at += @bytes[@at..].find_or_end('\n') }
 
 fn Reader.number(edit self) -> Int fails Problem {
   @skip_blanks()
@@ -118,6 +122,8 @@ type WordPixels = Int where 1 <= it <= 64
 fn Reader.plain_pixels(edit self, count: WordPixels) -> u64 fails Problem {
   var bits = u64(0), found = 0
   while found < count {
+    decreases @bytes.size - @at
+
     byte = @bytes.get(@at) else fail :cut_short
     if byte | 1 == '1' {
       bits = (bits <<% 1) | u64(byte & 1)
@@ -126,7 +132,7 @@ fn Reader.plain_pixels(edit self, count: WordPixels) -> u64 fails Problem {
     } else if spaces.has(byte) {
       @at += 1
     } else if byte == '#' {
-      @skip_blanks()
+      @skip_comment()
     } else {
       fail if byte == 'P' { :cut_short } else { :bad_pixel }
     }
