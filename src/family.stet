@@ -1,5 +1,4 @@
 // Sets of conventions, written as in "centers=half edges=top-left,bottom-left ends=any".
-import arrays
 import ./convention { Axis, Convention, conventions }
 
 // Every combination of some choices on each axis. An axis's mask has a bit for each choice.
@@ -14,7 +13,9 @@ fn bit(choice: Int) -> u8 { u8(1) << choice }
 fn full_mask(axis: Axis) -> u8 { bit(axis.choices().size) - 1 }
 
 pub fn Family.of(convention: Convention) -> Family {
-  Family { masks: arrays.map(Axis.all, axis => bit(convention.choice(axis))) }
+  var masks = [u8(0); 5]
+  for axis in Axis.all { masks[Int(axis)] = bit(convention.choice(axis)) }
+  Family { masks }
 }
 
 // The conventions that pass unless the contest names others.
