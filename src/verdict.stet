@@ -27,6 +27,7 @@ pub data Verdict { best: Fit, closest_permitted: Fit, outcome: Outcome }
 pub fn decide(scenes: [Scene], pictures: [Picture], scores: [Score], permitted: Family) -> Verdict {
   require pictures.size == scenes.size
 
+  claim is_best_fit(result.best, scores)
   claim if result.outcome is :passed(convention) {
     permitted.has(convention)
       and every i in 0..scenes.size { reference.draw(scenes[i], convention) == pictures[i] }
@@ -62,17 +63,20 @@ pub fn decide(scenes: [Scene], pictures: [Picture], scores: [Score], permitted: 
   Verdict { best, closest_permitted, outcome }
 }
 
+// Whether the fit has every convention with the lowest score, and no other.
+spec fn is_best_fit(fit: Fit, scores: [Score]) -> Bool {
+  fit.conventions.size > 0
+    and every convention in fit.conventions {
+      scores.has(Score { convention, mismatches: fit.mismatches })
+    }
+    and every score in scores {
+      score.mismatches > fit.mismatches
+        or score.mismatches == fit.mismatches and fit.conventions.has(score.convention)
+    }
+}
+
 fn best_fit(scores: [Score]) -> Fit {
-  claim every score in scores { result.mismatches <= score.mismatches }
-  claim every score in scores {
-    if score.mismatches == result.mismatches { result.conventions.has(score.convention) }
-  }
-
-  claim every convention in result.conventions {
-    scores.has(Score { convention, mismatches: result.mismatches })
-  }
-
-  claim result.conventions.size > 0
+  claim is_best_fit(result, scores)
 
   lowest = scores.min_by(score => score.mismatches) else panic("a family is never empty")
   tied = scores.filter(score => score.mismatches == lowest.mismatches)
