@@ -13,3 +13,14 @@
 4. The references are exact: no tie, sliver or clipped edge is decided by a rounding error.
 5. The scene that I'm shown really disagrees, and no simpler one does.
 6. A damaged dump never passes, never crashes the judge, and never changes another entrant's result.
+
+## Other rules
+- One convention covers both lines and triangles, so they have to share their centers and their rounding of vertices.
+- A fit is measured by the number of wrong pixels, added up over all the scenes.
+- The simplest scene has the fewest shapes, then the smallest area, and then comes first in the file.
+- If the best fits tie, the picture is drawn for the first one, and a permitted one comes before a mistake. Mistakes are only spelled out if no permitted convention fits as well.
+- A report lists a scene's first ten mismatches, in reading order, and counts the rest. Its picture is cropped to 16 by 16 pixels around the first.
+- A line at exactly 45 degrees is drawn by columns. So is one of no length, which draws only under `ends=both`.
+- A level or upright line that's halfway between two pixels takes the higher coordinate under `rounding=start` and `rounding=end`.
+- A dump fails unjudged if a picture is missing, has the wrong size or is damaged, or if anything but white space and comments follows the last one. The bits that pad a P4 row are ignored.
+- A file with no scenes is refused, since everyone would pass it. A scene with no shapes is allowed, and has to be blank.
