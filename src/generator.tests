@@ -52,3 +52,77 @@ test "random scenes are full of ties and clipped edges" {
   // clipped lines.
   expect count_sensitive(seed, Convention { rounding: :cast }) >= 5
 }
+
+// Counts the shapes of the kind that `is_wanted` picks, in the 200 scenes that a contest gets by
+// default. Each is given a scene of its own.
+fn count_shapes(seed: u64, is_wanted: fn(Shape, Scene) -> Bool) -> Int {
+  List
+    .filled_by(200, i => random_scene(seed, i, 16))
+    .sum(made => made.shapes.count(shape => is_wanted(shape, Scene { ..made, shapes: [shape] })))
+}
+
+// Twice the area of a triangle, with a sign for its winding. It's also the usual edge test for c.
+fn cross(a: Point, b: Point, c: Point) -> Int {
+  (b.x - a.x) * (c.y - a.y) - (b.y - a.y) * (c.x - a.x)
+}
+
+fn distance(a: Point, b: Point) -> F64 { F64((b.x - a.x).pow(2) + (b.y - a.y).pow(2)).sqrt() }
+
+// A sliver has some area, is at least 3 pixels long, and is less than a third of a pixel thick.
+fn is_sliver(shape: Shape) -> Bool {
+  :triangle(a, b, c) = shape else return false
+  length = max(distance(a, b), max(distance(b, c), distance(c, a)))
+  thickness = F64(cross(a, b, c).abs()) / length
+  length >= 3.0 * 16.0 and 0.0 < thickness < 16.0 / 3.0
+}
+
+// Whether a shape touches a pixel's center, even if only with an edge that it might not own.
+fn draws_something(alone: Scene) -> Bool {
+  reference.draw(alone, Convention { edges: :inclusive }).words.any(word => word != 0)
+}
+
+test "random scenes are full of slivers, and some of those touch a pixel's center" {
+  seed: u64 = each(1, 2, 3)
+  expect count_shapes(seed, (shape, _) => is_sliver(shape)) >= 15
+  expect count_shapes(seed, (shape, alone) => is_sliver(shape) and draws_something(alone)) >= 5
+}
+
+fn vertices(shape: Shape) -> List<Point> {
+  match shape {
+    :line(start, end) => [start, end]
+    :triangle(a, b, c) => [a, b, c]
+  }
+}
+
+type Border = left | top | right | bottom
+
+// How many whole pixels a shape reaches past one side of its canvas.
+fn overhang(shape: Shape, canvas: Scene, border: Border) -> Int {
+  reaches = vertices(shape).map(point => match border {
+    :left => -point.x
+    :top => -point.y
+    :right => point.x - 16 * canvas.width
+    :bottom => point.y - 16 * canvas.height
+  })
+
+  (reaches.max() else 0) / 16
+}
+
+test "each side of the canvas clips visible shapes, some of them from 1,000 pixels away" {
+  seed: u64 = each(1, 2, 3)
+  border = each(Border.all)
+  for (pixels, at_least) in [(1, 20), (1000, 3)] {
+    clipped = count_shapes(seed, (shape, alone) => {
+      overhang(shape, alone, border) >= pixels and draws_something(alone)
+    })
+
+    expect clipped >= at_least
+  }
+}
+
+test "some triangles are large enough to overflow an edge test that's done in 32 bits" {
+  seed: u64 = each(1, 2, 3)
+  expect count_shapes(seed, (shape, _) => {
+    shape is :triangle(a, b, c) and i32.of(cross(a, b, c)) is none
+  }) >= 1
+}
