@@ -145,3 +145,39 @@ test "nobody passes a contest that has no scenes" with scenarios {
     expect run_command("judge empty empty") == refusal("empty: there are no scenes")
   })
 }
+
+test "the picture is cropped around the first mismatch, and not a later one" with scenarios {
+  var submitted = Picture(60, 60)
+  for (x, y) in [(30, 10), (5, 30), (50, 50)] { submitted.set(x, y) }
+  ending = """
+        Only columns 22 to 37 and rows 2 to 17 are shown.
+
+        (30, 10): expected 0, submitted 1
+        (5, 30): expected 0, submitted 1
+        (50, 50): expected 0, submitted 1
+
+
+    """
+  with_tool(() => {
+    write_file("di", dump.write(submitted))
+    printed = run_command("judge - di", input: "scene 60 60").stdout
+    expect printed.contains("\n      10{"   .".repeat(8)} +++{"   .".repeat(7)}\n")
+    expect printed.ends_with(ending)
+  })
+}
+
+test "a mistake with other errors on top is shown against the mistake" with scenarios {
+  // The closest permitted convention disagrees on the triangle too, which is the simpler scene.
+  scenes = "scene 3 3\ntriangle 0.5 0.5 2.5 0.5 0.5 2.5\nscene 10 1\nline 0 -9 9 -9"
+  with_tool(() => {
+    strays = each(1, 2, 10)
+    write_file("ed", "P1 3 3 111 110 100 P1 10 1 {"1".repeat(strays).pad_end(10, '0')}")
+    printed = run_command("judge - ed", input: scenes).stdout
+    expect printed.contains("The best fit, with {strays.with_noun("pixel", "pixels")} wrong, is:")
+    expect printed.contains("The closest permitted convention, with {strays + 3} pixels wrong, is:")
+    expect printed.contains(
+      "  Compared with centers=half vertices=exact edges=inclusive rounding=high ends=both,\n"
+        + "  the simplest scene that disagrees is number 2:\n"
+    )
+  })
+}
