@@ -4,13 +4,16 @@ pub const max_side = 4096
 
 pub type Side = Int where 1 <= it <= max_side
 
-// Each row starts a new word, with its leftmost pixel in the highest bit. The bits that pad a row
-// are always 0, so two pictures of one size can be compared a word at a time.
+// Each row starts a new word, with its leftmost pixel in the highest bit.
 pub type Picture {
   pub readonly width: Side,
   pub readonly height: Side,
   pub readonly words: List<u64>,
 } where words.size == words_for(width) * height
+  // The bits that pad a row are 0, so two pictures of one size can be compared a word at a time.
+  claim every y in 0..@height {
+    every x in @width..64 * words_for(@width) { not row_bit(@words, words_for(@width), x, y) }
+  }
 
 pub data Mismatch { x: Int, y: Int, expected: Bool, submitted: Bool }
 
@@ -18,7 +21,25 @@ fn words_for(width: Side) -> Int { (width + 63) / 64 }
 
 fn bit_for(x: Size) -> u64 { u64(1) << (63 - x % 64) }
 
+// Bit k of a word, counting from the highest.
+pub spec fn word_bit(word: u64, k: Int) -> Bool { has_bit(word, 63 - k) }
+
+// Bit x of row y, where each row takes `stride` words. It may be padding.
+spec fn row_bit(words: [u64], stride: Int, x: Int, y: Int) -> Bool {
+  word_bit(words.get(y * stride + x / 64) else 0, x % 64)
+}
+
+// Whether (x, y) is on the canvas and drawn.
+pub spec fn Picture.has(self, x: Int, y: Int) -> Bool {
+  0 <= x < @width and 0 <= y < @height and row_bit(@words, words_for(@width), x, y)
+}
+
 pub fn Picture.new(width: Side, height: Side) -> Picture {
+  claim result.width == width and result.height == height
+  claim every y in 0..height {
+    every x in 0..width { not result.has(x, y) }
+  }
+
   Picture { width, height, words: List.filled(words_for(width) * height, u64(0)) }
 }
 
@@ -29,11 +50,20 @@ pub fn Picture.has_size_of(self, other: Picture) -> Bool {
 pub fn Picture.at(self, x: Int, y: Int) -> Bool {
   require 0 <= x < @width, 0 <= y < @height
 
+  claim result == @has(x, y)
+
   @words[y * words_for(@width) + x / 64] & bit_for(x) != 0
 }
 
 pub fn Picture.set(edit self, x: Int, y: Int) {
   require 0 <= x < @width, 0 <= y < @height
+
+  claim @has_size_of(old self)
+  claim every row in 0..@height {
+    every column in 0..@width {
+      @has(column, row) == ((old self).has(column, row) or row == y and column == x)
+    }
+  }
 
   @words[y * words_for(@width) + x / 64] |= bit_for(x)
 }
@@ -42,6 +72,18 @@ pub fn Picture.set(edit self, x: Int, y: Int) {
 pub fn Picture.store(edit self, x: Int, y: Int, bits: u64) {
   require 0 <= x < @width, x % 64 == 0, 0 <= y < @height
 
+  claim @has_size_of(old self)
+  claim every row in 0..@height {
+    every column in 0..@width {
+      @has(column, row)
+        == if row == y and x <= column < x + 64 {
+          word_bit(bits, column - x)
+        } else {
+          (old self).has(column, row)
+        }
+    }
+  }
+
   padding = max(x + 64 - @width, 0)
   @words[y * words_for(@width) + x / 64] = bits & (u64.max_value() <<% padding)
 }
@@ -49,6 +91,13 @@ pub fn Picture.store(edit self, x: Int, y: Int, bits: u64) {
 // Sets the pixels of row y from `left` to `right`, inclusive.
 pub fn Picture.fill_span(edit self, y: Int, left: Int, right: Int) {
   require 0 <= left <= right < @width, 0 <= y < @height
+
+  claim @has_size_of(old self)
+  claim every other in 0..@height {
+    every x in 0..@width {
+      @has(x, other) == ((old self).has(x, other) or other == y and left <= x <= right)
+    }
+  }
 
   row = y * words_for(@width)
   (first, last) = (row + left / 64, row + right / 64)
