@@ -1,4 +1,5 @@
 // Black-and-white pictures, packed 64 pixels to a word.
+part proofs/picture
 
 pub const max_side = 4096
 
@@ -112,11 +113,54 @@ pub fn Picture.fill_span(edit self, y: Int, left: Int, right: Int) {
   }
 }
 
+// How many of the first `columns` pixels of row y differ.
+pub spec fn wrong_in_row(expected: Picture, submitted: Picture, y: Int, columns: Int) -> Int {
+  range_list(0, columns).count(x => expected.has(x, y) != submitted.has(x, y))
+}
+
+// How many pixels differ in the first `rows` rows.
+pub spec fn wrong_in_rows(expected: Picture, submitted: Picture, rows: Int) -> Int {
+  range_list(0, rows).sum(y => wrong_in_row(expected, submitted, y, expected.width))
+}
+
+pub spec fn wrong_pixels(expected: Picture, submitted: Picture) -> Int {
+  claim result >= 0
+
+  wrong_in_rows(expected, submitted, expected.height)
+}
+
+// Two pictures of one size are `==` just when they have the same pixels.
+pub proof fn equal_means_no_wrong_pixels(a: Picture, b: Picture) {
+  require a.has_size_of(b)
+
+  claim (a == b) == (wrong_pixels(a, b) == 0)
+  claim (a == b) == every y in 0..a.height {
+    every x in 0..a.width { a.has(x, y) == b.has(x, y) }
+  }
+
+  words_count_pixels(a, b)
+  no_wrong_bits(a.words, b.words, a.words.size)
+  no_wrong_rows(a, b, a.height)
+}
+
+// How many bits differ in the first `count` words.
+pub spec fn wrong_bits(expected: [u64], submitted: [u64], count: Int) -> Int {
+  range_list(0, count).sum(i => ((expected.get(i) else 0) ^ (submitted.get(i) else 0)).count_ones())
+}
+
 pub simd fn count_mismatches(expected: Picture, submitted: Picture) -> Int {
   require expected.has_size_of(submitted)
 
+  claim result == wrong_pixels(expected, submitted)
+
   var count = 0
-  for i, word in expected.words { count += (word ^ submitted.words[i]).count_ones() }
+  for i, word in expected.words {
+    invariant count == wrong_bits(expected.words, submitted.words, i)
+
+    count += (word ^ submitted.words[i]).count_ones()
+  }
+
+  proof words_count_pixels(expected, submitted)
   count
 }
 
