@@ -168,9 +168,32 @@ pub spec fn is_real(mismatch: Mismatch, expected: Picture, submitted: Picture) -
   0 <= mismatch.x < expected.width
     and 0 <= mismatch.y < expected.height
     and expected.has_size_of(submitted)
-    and mismatch.expected == expected.at(mismatch.x, mismatch.y)
-    and mismatch.submitted == submitted.at(mismatch.x, mismatch.y)
+    and mismatch.expected == expected.has(mismatch.x, mismatch.y)
+    and mismatch.submitted == submitted.has(mismatch.x, mismatch.y)
     and mismatch.expected != mismatch.submitted
+}
+
+// How many wrong pixels come before this one in reading order.
+spec fn Mismatch.rank(self, expected: Picture, submitted: Picture) -> Int {
+  wrong_in_rows(expected, submitted, @y) + wrong_in_row(expected, submitted, @y, @x)
+}
+
+// Whether the list has the first `limit` wrong pixels in reading order, or all if there are fewer.
+pub spec fn lists_first(
+  listed: [Mismatch],
+  expected: Picture,
+  submitted: Picture,
+  limit: Int,
+) -> Bool {
+  listed.size == min(limit, wrong_pixels(expected, submitted))
+    and is_in_order(listed, expected, submitted)
+}
+
+// Whether each mismatch is real, and no wrong pixel is repeated, out of order or passed over.
+spec fn is_in_order(listed: [Mismatch], expected: Picture, submitted: Picture) -> Bool {
+  every i, mismatch in listed {
+    is_real(mismatch, expected, submitted) and mismatch.rank(expected, submitted) == i
+  }
 }
 
 // Returns up to `limit` of the pixels that differ, in reading order.
@@ -178,10 +201,19 @@ pub fn first_mismatches(expected: Picture, submitted: Picture, limit: Size) -> L
   require expected.has_size_of(submitted)
 
   claim every mismatch in result { is_real(mismatch, expected, submitted) }
+  claim lists_first(result, expected, submitted, limit)
 
   var found = List<Mismatch>()
   for y in 0..expected.height {
+    invariant found.size <= limit and is_in_order(found, expected, submitted)
+    invariant found.size == wrong_in_rows(expected, submitted, y)
+
     for x in 0..expected.width {
+      invariant found.size <= limit and is_in_order(found, expected, submitted)
+      invariant found.size
+        == wrong_in_rows(expected, submitted, y) + wrong_in_row(expected, submitted, y, x)
+
+      proof part_has_no_more(expected, submitted, x, y)
       if found.size == limit { return found }
       pixel = Mismatch { x, y, expected: expected.at(x, y), submitted: submitted.at(x, y) }
       if pixel.expected != pixel.submitted { found.push(pixel) }

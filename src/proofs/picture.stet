@@ -92,3 +92,17 @@ proof fn no_wrong_rows(a: Picture, b: Picture, rows: Int) {
     count_range(range_list(0, a.width), x => a.has(x, rows - 1) != b.has(x, rows - 1))
   }
 }
+
+proof fn part_has_no_more(a: Picture, b: Picture, x: Int, y: Int) {
+  require 0 <= x <= a.width, 0 <= y < a.height
+
+  claim wrong_in_rows(a, b, y) + wrong_in_row(a, b, y, x) <= wrong_pixels(a, b)
+
+  prove every columns in x..a.width + 1 {
+    wrong_in_row(a, b, y, x) <= wrong_in_row(a, b, y, columns)
+  }
+
+  prove every rows in y + 1..a.height + 1 {
+    wrong_in_rows(a, b, y + 1) <= wrong_in_rows(a, b, rows)
+  }
+}
