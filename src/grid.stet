@@ -13,7 +13,25 @@ pub type Offset = Int where -reach <= it <= reach
 pub data Vertex { x: Offset, y: Offset }
 pub data Grid { centers: Centers, vertices: Vertices }
 
+// Whether `rounded` is what the rule makes of `value`. Both count sixteenths of a pixel.
+spec fn is_rounded(value: Int, rule: Vertices, rounded: Int) -> Bool {
+  is_whole = rounded % 16 == 0
+  moved = rounded - value
+  match rule {
+    :exact => moved == 0
+    :floor => is_whole and -16 < moved <= 0
+    :truncate => is_whole and if value >= 0 { -16 < moved <= 0 } else { 0 <= moved < 16 }
+    :nearest => is_whole and -8 < moved <= 8
+    :even => is_whole and (-8 < moved < 8 or (moved == 8 or moved == -8) and rounded % 32 == 0)
+  }
+}
+
 pub fn Grid.place(self, point: Point) -> Vertex {
+  // The vertex is the rounded point, measured from the center of pixel (0, 0).
+  spec center = if @centers is :half { 8 } else { 0 }
+  claim is_rounded(point.x, @vertices, center + result.x)
+  claim is_rounded(point.y, @vertices, center + result.y)
+
   origin = match @centers {
     :half => half_pixel
     :integer => 0
