@@ -1,16 +1,98 @@
 // Draws lines in exact integers. A line gets one pixel in each column whose center lies between its
 // endpoints, or in each row if it's taller than it's wide.
+part proofs/line
+
 import ./convention { Ends, Rounding }
 import ./grid { Vertex }
 import ./picture { Picture, Side }
-import ./scene { subpixels }
+import ./scene { max_pixels, subpixels }
+
+// Whether the line has pixel (x, y). This is the definition that `draw` has to meet.
+pub spec fn covers(
+  start: Vertex,
+  end: Vertex,
+  rounding: Rounding,
+  ends: Ends,
+  x: Int,
+  y: Int,
+) -> Bool {
+  if is_shallow(start, end) {
+    has_column(start, end, ends, x) and has_row(start, end, rounding, x, y)
+  } else {
+    (from, to) = (Vertex { x: start.y, y: start.x }, Vertex { x: end.y, y: end.x })
+    has_column(from, to, ends, y) and has_row(from, to, rounding, y, x)
+  }
+}
+
+spec fn is_shallow(start: Vertex, end: Vertex) -> Bool {
+  (end.y - start.y).abs() <= (end.x - start.x).abs()
+}
+
+// Whether the center of column x is between a shallow line's endpoints, or at one that's included.
+spec fn has_column(start: Vertex, end: Vertex, ends: Ends, x: Int) -> Bool {
+  min(start.x, end.x) <= 16 * x <= max(start.x, end.x)
+    and (16 * x != start.x or ends is :both | :start)
+    and (16 * x != end.x or ends is :both | :end)
+}
+
+// Whether a shallow line's position in column x is rounded to row y.
+spec fn has_row(start: Vertex, end: Vertex, rounding: Rounding, x: Int, y: Int) -> Bool {
+  opaque
+
+  // The line passes below this pixel's center by `gap`, in units of which `half` make half a pixel.
+  run = if start.x == end.x { 1 } else { end.x - start.x }
+  signed_gap = (start.y - 16 * y) * run + (16 * x - start.x) * (end.y - start.y)
+  (gap, half) = if run > 0 { (signed_gap, 8 * run) } else { (-signed_gap, -8 * run) }
+  is_rounded_here(gap, half, rounding, end.y - start.y, y)
+}
+
+spec fn is_rounded_here(gap: Int, half: Int, rounding: Rounding, descent: Int, y: Int) -> Bool {
+  (with_high_ties, with_low_ties) = (-half <= gap < half, -half < gap <= half)
+  match rounding {
+    :high => with_high_ties
+    :low => with_low_ties
+    :start => if descent > 0 { with_low_ties } else { with_high_ties }
+    :end => if descent < 0 { with_low_ties } else { with_high_ties }
+    :even => if y % 2 == 0 { -half <= gap <= half } else { -half < gap < half }
+    :floor => 0 <= gap < 2 * half
+    :cast => y >= 0 and with_high_ties or y <= 0 and -3 * half < gap <= -half
+  }
+}
 
 pub fn draw(edit canvas: Picture, start: Vertex, end: Vertex, rounding: Rounding, ends: Ends) {
+  claim never panics
+  claim canvas.has_size_of(old canvas)
+  claim every y in 0..canvas.height {
+    every x in 0..canvas.width {
+      canvas.has(x, y) == ((old canvas).has(x, y) or covers(start, end, rounding, ends, x, y))
+    }
+  }
+
   (width, height) = (canvas.width, canvas.height)
   if (end.x - start.x).abs() >= (end.y - start.y).abs() {
-    walk(start, end, rounding, ends, width, (x, y) => if 0 <= y < height { canvas.set(x, y) })
+    walk(start, end, rounding, ends, width, (x, y) => {
+      invariant canvas.has_size_of(old canvas)
+      invariant every row in 0..height {
+        every column in 0..width {
+          canvas.has(column, row)
+            == ((old canvas).has(column, row)
+              or column < x and covers(start, end, rounding, ends, column, row))
+        }
+      }
+
+      if 0 <= y < height { canvas.set(x, y) }
+    })
   } else {
     walk(transposed(start), transposed(end), rounding, ends, height, (y, x) => {
+      invariant canvas.has_size_of(old canvas)
+      invariant every row in 0..height {
+        every column in 0..width {
+          canvas.has(column, row)
+            == ((old canvas).has(column, row)
+              or row < y and covers(start, end, rounding, ends, column, row))
+        }
+      }
+
       if 0 <= x < width { canvas.set(x, y) }
     })
   }
@@ -28,6 +110,8 @@ inline fn walk(
   columns: Side,
   plot: fn(Int, Int),
 ) {
+  proved require is_shallow(start, end)
+
   (left, has_left, right, has_right) = if start.x <= end.x {
     (start, ends.has_start, end, ends.has_end)
   } else {
@@ -45,6 +129,11 @@ inline fn walk(
   depth = left.y * run + (first * subpixels - left.x) * rise
   var row = depth.floor_div(whole), past = depth.floor_mod(whole)
   for column in first..=last {
+    invariant 0 <= past < whole
+    invariant row * whole + past == left.y * run + (column * subpixels - left.x) * rise
+    invariant -2 * max_pixels - column <= row <= 2 * max_pixels + column
+
+    proof rounds_to_the_one_row(start, end, rounding, column, row, past)
     plot(column, round(row, past, whole, rounding, end.y - start.y))
 
     // The slope is at most 1, so a step crosses at most one center.
