@@ -6,7 +6,10 @@
 // Entrants' programs write these bytes, so they could be anything.
 must not panic
 
-import ./picture { Picture }
+part proofs/dump
+
+import ./pbm
+import ./picture { Picture, word_bit }
 import ./scene { Scene }
 
 pub type Problem = missing | bad_header | wrong_size(Int, Int) | bad_pixel | cut_short | extra
@@ -37,14 +40,36 @@ pub spec fn fits(pictures: [Picture], scenes: [Scene]) -> Bool {
   }
 }
 
+// Whether the picture has the scene's size, and the pixels of the PBM picture that starts at `at`.
+spec fn is_read_from(drawn: Picture, bytes: [u8], at: Int, scene: Scene) -> Bool {
+  drawn.width == scene.width and drawn.height == scene.height and every y in 0..scene.height {
+    every x in 0..scene.width { drawn.has(x, y) == pbm.is_drawn(bytes, at, scene, x, y) }
+  }
+}
+
+// Whether these are the pictures that a dump's bytes give for the scenes.
+pub spec fn spells(bytes: [u8], scenes: [Scene], pictures: [Picture]) -> Bool {
+  pictures.size == scenes.size and every i in 0..scenes.size {
+    is_read_from(pictures[i], bytes, pbm.picture_start(bytes, scenes, i), scenes[i])
+  }
+}
+
 pub fn parse(bytes: [u8], scenes: [Scene]) -> List<Picture> fails Damage {
   require scenes.size > 0
 
-  claim if succeeds { fits(result, scenes) }
+  claim succeeds == pbm.is_whole_dump(bytes, scenes)
+  claim if succeeds { fits(result, scenes) and spells(bytes, scenes, result) }
   claim terminates
 
   var reader = Reader { bytes, at: 0 }, pictures = List<Picture>()
   for i, scene in scenes {
+    invariant reader.bytes == bytes and pictures.size == i
+    invariant pbm.blanks_end(bytes, reader.at) == pbm.picture_start(bytes, scenes, i)
+    invariant every k in 0..i {
+      pbm.has_picture(bytes, pbm.picture_start(bytes, scenes, k), scenes[k])
+        and is_read_from(pictures[k], bytes, pbm.picture_start(bytes, scenes, k), scenes[k])
+    }
+
     drawn = reader.picture(scene) catch problem {
       fail Damage { scene: i, offset: reader.at, problem }
     }
@@ -66,8 +91,41 @@ const digits = ascii_set("0123456789")
 type Reader { bytes: [u8], at: Size } where at <= bytes.size
 
 fn Reader.picture(edit self, scene: Scene) -> Picture fails Problem {
+  spec header = pbm.blanks_end(old @bytes, old @at)
+  claim @bytes == old @bytes
+  claim succeeds == pbm.has_picture(@bytes, header, scene)
   claim if succeeds {
-    result.width == scene.width and result.height == scene.height
+    @at == pbm.picture_end(@bytes, header, scene) and is_read_from(result, @bytes, header, scene)
+  }
+
+  is_raw = @header(scene)
+  var drawn = Picture(scene.width, scene.height)
+  for y in 0..scene.height {
+    invariant @bytes == old @bytes and drawn.width == scene.width and drawn.height == scene.height
+    invariant has_reached(@bytes, header, scene, 0, y, @at)
+    invariant is_read_up_to(drawn, @bytes, header, scene, 0, y)
+
+    for x in 0..scene.width by 64 {
+      invariant @bytes == old @bytes and drawn.width == scene.width and drawn.height == scene.height
+      invariant has_reached(@bytes, header, scene, min(x, scene.width), y, @at)
+      invariant is_read_up_to(drawn, @bytes, header, scene, x, y)
+
+      count = min(scene.width - x, 64)
+      proof reads_a_word(@bytes, header, scene, x, y, count, @at)
+      drawn.store(x, y, if is_raw { @raw_pixels(count) } else { @plain_pixels(count) })
+    }
+  }
+
+  drawn
+}
+
+// Reads up to a picture's pixels, and returns whether they're raw.
+fn Reader.header(edit self, scene: Scene) -> Bool fails Problem {
+  spec header = pbm.blanks_end(old @bytes, old @at)
+  claim @bytes == old @bytes
+  claim succeeds == pbm.has_header(@bytes, header, scene)
+  claim if succeeds {
+    result == pbm.is_raw(@bytes, header) and @at == pbm.pixels_start(@bytes, header)
   }
 
   @skip_blanks()
@@ -85,22 +143,21 @@ fn Reader.picture(edit self, scene: Scene) -> Picture fails Problem {
     @at += 1
   }
 
-  var drawn = Picture(scene.width, scene.height)
-  for y in 0..scene.height {
-    for x in 0..scene.width by 64 {
-      count = min(scene.width - x, 64)
-      drawn.store(x, y, if kind == '1' { @plain_pixels(count) } else { @raw_pixels(count) })
-    }
-  }
-
-  drawn
+  kind == '4'
 }
 
 // Skips white space and comments.
 fn Reader.skip_blanks(edit self) {
+  claim @bytes == old @bytes and @at == pbm.blanks_end(@bytes, old @at)
+
+  proof spaces_are_blanks(@bytes, @at)
   @at = @bytes.skip(@at, spaces)
   while @bytes.get(@at) == '#' {
+    invariant pbm.blanks_end(@bytes, @at) == pbm.blanks_end(@bytes, old @at)
+    invariant @at == @bytes.size or not spaces.has(@bytes[@at])
+
     @skip_comment()
+    proof spaces_are_blanks(@bytes, @at)
     @at = @bytes.skip(@at, spaces)
   }
 }
@@ -109,6 +166,11 @@ fn Reader.skip_blanks(edit self) {
 fn Reader.skip_comment(edit self) { @at += @bytes[@at..].find_or_end('\n') }
 
 fn Reader.number(edit self) -> Int fails Problem {
+  spec written = pbm.number_at(old @bytes, old @at)
+  claim @bytes == old @bytes
+  claim if succeeds { written == result and @at == pbm.number_end(@bytes, old @at) }
+  claim if written is some(n) and 0 <= n <= 4096 { succeeds }
+
   @skip_blanks()
   end = @bytes.skip(@at, digits)
   number = @bytes[@at..end].to_int() else fail :bad_header
@@ -120,10 +182,28 @@ type WordPixels = Int where 1 <= it <= 64
 
 // Returns the next pixels of a P1 picture, starting from the highest bit.
 fn Reader.plain_pixels(edit self, count: WordPixels) -> u64 fails Problem {
+  claim @bytes == old @bytes
+  claim succeeds == pbm.has_plain_pixels(@bytes, old @at, count)
+  claim if succeeds {
+    @at == pbm.plain_end(@bytes, old @at, count) and every k in 0..count {
+      word_bit(result, k) == (pbm.plain_digit(@bytes, old @at, k) == '1')
+    }
+  }
+
   var bits = u64(0), found = 0
   while found < count {
     decreases @bytes.size - @at
+    invariant @bytes == old @bytes and 0 <= found <= count
+    invariant pbm.blanks_end(@bytes, @at)
+      == pbm.blanks_end(@bytes, pbm.plain_end(@bytes, old @at, found))
+    invariant if found == count { @at == pbm.plain_end(@bytes, old @at, count) }
+    invariant pbm.has_plain_pixels(@bytes, old @at, found)
+    invariant every k in 0..found {
+      has_bit(bits, found - 1 - k) == (pbm.plain_digit(@bytes, old @at, k) == '1')
+    }
 
+    prove pbm.plain_digit(@bytes, old @at, found)
+      == pbm.byte_at(@bytes, pbm.blanks_end(@bytes, @at))
     byte = @bytes.get(@at) else fail :cut_short
     if byte | 1 == '1' {
       bits = (bits <<% 1) | u64(byte & 1)
@@ -144,6 +224,13 @@ fn Reader.plain_pixels(edit self, count: WordPixels) -> u64 fails Problem {
 // Returns the next pixels of a P4 picture, starting from the highest bit, and any padding after
 // them.
 fn Reader.raw_pixels(edit self, count: WordPixels) -> u64 fails Problem {
+  claim @bytes == old @bytes
+  claim succeeds == (old @at + (count + 7) / 8 <= @bytes.size)
+  claim if succeeds {
+    @at == old @at + (count + 7) / 8
+      and every k in 0..count { word_bit(result, k) == pbm.raw_bit(@bytes, old @at, k) }
+  }
+
   size = count.ceil_div(8)
   packed = @bytes.slice(@at, @at + size) else fail :cut_short
   @at += size

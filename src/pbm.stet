@@ -1,0 +1,120 @@
+// What the bytes of a dump mean, a byte and a pixel at a time. This is the definition that the
+// reader in dump.stet has to meet, so it shares no code with that. None of it runs.
+import ./scene { Scene }
+
+// The byte at a position, or -1 if there's none.
+pub spec fn byte_at(bytes: [u8], at: Int) -> Int {
+  if 0 <= at < bytes.size { bytes[at] } else { -1 }
+}
+
+spec fn is_space(byte: Int) -> Bool { byte == ' ' or byte == '\t' or byte == '\r' or byte == '\n' }
+
+// Where the white space and comments that start at `at` end.
+pub spec fn blanks_end(bytes: [u8], at: Int) -> Int {
+  decreases bytes.size - at
+  claim at <= result <= max(at, bytes.size)
+
+  if is_space(byte_at(bytes, at)) {
+    blanks_end(bytes, at + 1)
+  } else if byte_at(bytes, at) == '#' {
+    blanks_end(bytes, at + bytes[at..].find_or_end('\n'))
+  } else {
+    at
+  }
+}
+
+spec fn digits_end(bytes: [u8], at: Int) -> Int {
+  decreases bytes.size - at
+  claim at <= result <= max(at, bytes.size)
+
+  if '0' <= byte_at(bytes, at) <= '9' { digits_end(bytes, at + 1) } else { at }
+}
+
+// Where the next number after `at` ends.
+pub spec fn number_end(bytes: [u8], at: Int) -> Int { digits_end(bytes, blanks_end(bytes, at)) }
+
+// The value of the next number after `at`.
+pub spec fn number_at(bytes: [u8], at: Int) -> Int? {
+  (start, end) = (blanks_end(bytes, at), number_end(bytes, at))
+  if 0 <= start and end <= bytes.size { parsed_int(bytes[start..end]) } else { none }
+}
+
+// In the rest of these, a picture's header starts at `at`, and P4 is the raw form.
+pub spec fn is_raw(bytes: [u8], at: Int) -> Bool { byte_at(bytes, at + 1) == '4' }
+
+pub spec fn pixels_start(bytes: [u8], at: Int) -> Int {
+  number_end(bytes, number_end(bytes, at + 2)) + Int(is_raw(bytes, at))
+}
+
+pub spec fn has_header(bytes: [u8], at: Int, scene: Scene) -> Bool {
+  byte_at(bytes, at) == 'P'
+    and (byte_at(bytes, at + 1) == '1'
+      or is_raw(bytes, at) and is_space(byte_at(bytes, pixels_start(bytes, at) - 1)))
+    and number_at(bytes, at + 2) == scene.width
+    and number_at(bytes, number_end(bytes, at + 2)) == scene.height
+}
+
+// Where the first `count` pixels of a plain picture end, if they start at `start`.
+pub spec fn plain_end(bytes: [u8], start: Int, count: Int) -> Int {
+  if count <= 0 { start } else { blanks_end(bytes, plain_end(bytes, start, count - 1)) + 1 }
+}
+
+// The byte for pixel number n of a plain picture, counting from 0.
+pub spec fn plain_digit(bytes: [u8], start: Int, n: Int) -> Int {
+  byte_at(bytes, blanks_end(bytes, plain_end(bytes, start, n)))
+}
+
+pub spec fn has_plain_pixels(bytes: [u8], start: Int, count: Int) -> Bool {
+  every n in 0..count { '0' <= plain_digit(bytes, start, n) <= '1' }
+}
+
+// Pixel x of a raw row that starts at `start`.
+pub spec fn raw_bit(bytes: [u8], start: Int, x: Int) -> Bool {
+  has_bit(bytes.get(start + x / 8) else 0, 7 - x % 8)
+}
+
+pub spec fn row_bytes(scene: Scene) -> Int { (scene.width + 7) / 8 }
+
+pub spec fn picture_end(bytes: [u8], at: Int, scene: Scene) -> Int {
+  start = pixels_start(bytes, at)
+  if is_raw(bytes, at) {
+    start + scene.height * row_bytes(scene)
+  } else {
+    plain_end(bytes, start, scene.height * scene.width)
+  }
+}
+
+// Whether there's a whole picture of the scene's size.
+pub spec fn has_picture(bytes: [u8], at: Int, scene: Scene) -> Bool {
+  has_header(bytes, at, scene)
+    and if is_raw(bytes, at) {
+      picture_end(bytes, at, scene) <= bytes.size
+    } else {
+      has_plain_pixels(bytes, pixels_start(bytes, at), scene.height * scene.width)
+    }
+}
+
+// Whether the picture says that pixel (x, y) is drawn.
+pub spec fn is_drawn(bytes: [u8], at: Int, scene: Scene, x: Int, y: Int) -> Bool {
+  start = pixels_start(bytes, at)
+  if is_raw(bytes, at) {
+    raw_bit(bytes, start + y * row_bytes(scene), x)
+  } else {
+    plain_digit(bytes, start, y * scene.width + x) == '1'
+  }
+}
+
+// Where the picture for scene i starts, or for `scenes.size`, whatever follows the last one.
+pub spec fn picture_start(bytes: [u8], scenes: [Scene], i: Int) -> Int {
+  require 0 <= i <= scenes.size
+
+  if i == 0 { return blanks_end(bytes, 0) }
+  blanks_end(bytes, picture_end(bytes, picture_start(bytes, scenes, i - 1), scenes[i - 1]))
+}
+
+// Whether there's a whole picture for each scene, and nothing else.
+pub spec fn is_whole_dump(bytes: [u8], scenes: [Scene]) -> Bool {
+  picture_start(bytes, scenes, scenes.size) == bytes.size and every i in 0..scenes.size {
+    has_picture(bytes, picture_start(bytes, scenes, i), scenes[i])
+  }
+}
