@@ -77,6 +77,22 @@ pub fn Convention.choice(self, axis: Axis) -> Int {
 
 pub const conventions: List<Convention> = combine_choices()
 
+// No combination of choices is left out, so a list with a score for each of these has them all.
+pub proof fn is_listed(convention: Convention) {
+  claim conventions.has(convention)
+
+  grid = Int(convention.centers) * 5 + Int(convention.vertices)
+  at = ((grid * 6 + Int(convention.edges)) * 7 + Int(convention.rounding)) * 4
+    + Int(convention.ends)
+  prove conventions[at] == convention by {
+    cases convention.centers,
+      convention.vertices,
+      convention.edges,
+      convention.rounding,
+      convention.ends
+  }
+}
+
 fn combine_choices() -> List<Convention> {
   var combined = List<Convention>()
   for centers in Centers.all {

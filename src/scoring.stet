@@ -4,10 +4,13 @@
 // rules. So 6 layers of triangles and 28 of lines stand for 168 pictures, and they're drawn once
 // for all the entrants. In most words the layers of one kind agree, and then a count is shared by
 // many conventions.
+part proofs/scoring
+
 import parallel
 import ./convention { Centers, Convention, Edges, Ends, Rounding, Vertices, conventions }
+import ./dump { fits }
 import ./grid { Grid }
-import ./picture { Picture }
+import ./picture { Picture, wrong_pixels }
 import ./reference
 import ./scene { Scene }
 
@@ -18,8 +21,44 @@ const line_rules = Rounding.all.size * Ends.all.size
 
 fn line_rule(rounding: Rounding, ends: Ends) -> Int { Int(rounding) * Ends.all.size + Int(ends) }
 
+// How many pixels of the first `count` scenes differ from the convention's reference pictures.
+spec fn wrong_in_scenes(
+  scenes: [Scene],
+  pictures: [Picture],
+  convention: Convention,
+  count: Int,
+) -> Int {
+  require count <= scenes.size, count <= pictures.size
+
+  claim result >= 0
+
+  if count <= 0 { return 0 }
+  last = count - 1
+  wrong_in_scenes(scenes, pictures, convention, last)
+    + wrong_pixels(reference.draw(scenes[last], convention), pictures[last])
+}
+
+// What a score has to be: the wrong pixels of all the scenes, counted one at a time.
+pub spec fn true_score(scenes: [Scene], pictures: [Picture], convention: Convention) -> Int {
+  wrong_in_scenes(scenes, pictures, convention, min(scenes.size, pictures.size))
+}
+
+// Whether the list has each convention in turn, with its true score.
+pub spec fn are_scores(scores: [Score], scenes: [Scene], pictures: [Picture]) -> Bool {
+  scores.size == conventions.size and every i, score in scores {
+    score.convention == conventions[i]
+      and score.mismatches == true_score(scenes, pictures, score.convention)
+  }
+}
+
 // Returns a score for every convention, for each dump. A dump has a picture for each scene.
 pub fn score_all(scenes: [Scene], dumps: [List<Picture>]) -> List<List<Score>> {
+  proved require every pictures in dumps { fits(pictures, scenes) }
+
+  // Each entrant's scores depend on nothing but the scenes and that entrant's own pictures.
+  claim result.size == dumps.size
+  claim every entrant in 0..dumps.size { are_scores(result[entrant], scenes, dumps[entrant]) }
+
   var grids = List<Grid>()
   for centers in Centers.all {
     for vertices in Vertices.all { grids.push(Grid { centers, vertices }) }
@@ -46,10 +85,32 @@ fn Tally.total(self, convention: Convention) -> Int {
 }
 
 fn tally_grid(grid: Grid, scenes: [Scene], dumps: [List<Picture>]) -> List<Tally> {
+  proved require every pictures in dumps { fits(pictures, scenes) }
+
+  claim are_tallies(result, grid, scenes, dumps, scenes.size)
+
   var tallies = List.filled(dumps.size, Tally {})
   for i, scene in scenes {
+    invariant are_tallies(tallies, grid, scenes, dumps, i)
+
     submitted = dumps.map(pictures => pictures[i].words[..])
-    compare(draw_layers(scene, grid), submitted, edit tallies)
+    layers = draw_layers(scene, grid)
+    prove every entrant in 0..dumps.size {
+      every convention: Convention {
+        if is_on(convention, grid) {
+          layers.wrong_bits(
+            Int(convention.edges),
+            line_rule(convention.rounding, convention.ends),
+            submitted[entrant],
+            submitted[0].size,
+          ) == wrong_pixels(reference.draw(scene, convention), dumps[entrant][i])
+        }
+      }
+    } by {
+      layers_make_the_picture(layers, scene, grid, convention, dumps[entrant][i])
+    }
+
+    compare(layers, submitted, edit tallies)
   }
 
   tallies
@@ -59,18 +120,32 @@ fn tally_grid(grid: Grid, scenes: [Scene], dumps: [List<Picture>]) -> List<Tally
 data Layers { triangles: List<Picture> = [], lines: List<Picture> = [] }
 
 fn draw_layers(scene: Scene, grid: Grid) -> Layers {
+  claim has_triangle_layers(result.triangles, scene, grid)
+  claim has_line_layers(result.lines, scene, grid)
+
   var layers = Layers {}
   if scene.shapes.any(shape => shape is :triangle(_, _, _)) {
     layers.triangles = List.filled(edge_rules, Picture(scene.width, scene.height))
-    for edges in Edges.all {
+    for done, edges in Edges.all {
+      invariant layers.lines.size == 0 and layers.triangles.size == edge_rules
+      invariant every rule: Edges {
+        is_triangle_layer(layers.triangles[Int(rule)], scene, grid, rule, Int(rule) < done)
+      }
+
       reference.draw_triangles(edit layers.triangles[Int(edges)], scene, grid, edges)
     }
   }
 
   if scene.shapes.any(shape => shape is :line(_, _)) {
     layers.lines = List.filled(line_rules, Picture(scene.width, scene.height))
-    for rounding in Rounding.all {
-      for ends in Ends.all {
+    for done, rounding in Rounding.all {
+      invariant has_triangle_layers(layers.triangles, scene, grid)
+      invariant has_first_line_layers(layers.lines, scene, grid, 4 * done)
+
+      for ends_done, ends in Ends.all {
+        invariant has_triangle_layers(layers.triangles, scene, grid)
+        invariant has_first_line_layers(layers.lines, scene, grid, 4 * done + ends_done)
+
         reference.draw_lines(
           edit layers.lines[line_rule(rounding, ends)],
           scene,
@@ -89,29 +164,87 @@ fn draw_layers(scene: Scene, grid: Grid) -> Layers {
 simd fn compare(layers: Layers, submitted: [[u64]], edit tallies: [Tally]) {
   require submitted.size == tallies.size
 
+  proved require layers.triangles.size <= edge_rules and layers.lines.size <= line_rules
+
+  claim tallies.size == old tallies.size
+  claim every entrant in 0..tallies.size {
+    has_added(old tallies[entrant], tallies[entrant], layers, submitted[entrant], submitted[0].size)
+  }
+
   first = submitted.first() else return
   var triangles = [u64(0); edge_rules], lines = [u64(0); line_rules]
   for at in 0..first.size {
+    invariant every k in layers.triangles.size..edge_rules { triangles[k] == 0 }
+    invariant every k in layers.lines.size..line_rules { lines[k] == 0 }
+    invariant every entrant in 0..tallies.size {
+      has_added(old tallies[entrant], tallies[entrant], layers, submitted[entrant], at)
+    }
+
     for k, layer in layers.triangles { triangles[k] = layer.words[at] }
     for k, layer in layers.lines { lines[k] = layer.words[at] }
+    prove every k in 0..edge_rules { triangles[k] == layer_word(layers.triangles, k, at) }
+    prove every k in 0..line_rules { lines[k] == layer_word(layers.lines, k, at) }
+
     (edges_matter, lines_matter) = (varies(triangles), varies(lines))
     for entrant, words in submitted {
-      edit tally = tallies[entrant]
-      word = words[at]
-      if edges_matter and lines_matter {
-        for k in 0..edge_rules { add_counts(edit tally.by_both[k], lines, triangles[k], word) }
-      } else if edges_matter {
-        add_counts(edit tally.by_edges, triangles, lines[0], word)
-      } else if lines_matter {
-        add_counts(edit tally.by_line, lines, triangles[0], word)
-      } else {
-        tally.common += ((triangles[0] | lines[0]) ^ word).count_ones()
+      invariant every other in 0..tallies.size {
+        has_added(
+          old tallies[other],
+          tallies[other],
+          layers,
+          submitted[other],
+          at + Int(other < entrant),
+        )
       }
+
+      tallies[entrant].add_word(triangles, edges_matter, lines, lines_matter, words[at])
     }
   }
 }
 
+// Counts one submitted word's mismatches under every pair of rules, given the layers' words there.
+inline fn Tally.add_word(
+  edit self,
+  triangles: [u64; edge_rules],
+  edges_matter: Bool,
+  lines: [u64; line_rules],
+  lines_matter: Bool,
+  word: u64,
+) {
+  proved require edges_matter or every each in triangles { each == triangles[0] }
+  proved require lines_matter or every each in lines { each == lines[0] }
+
+  claim every edges in 0..edge_rules {
+    every line in 0..line_rules {
+      @count(edges, line)
+        == (old self).count(edges, line) + wrong_in_word(triangles[edges], lines[line], word)
+    }
+  }
+
+  if edges_matter and lines_matter {
+    for k in 0..edge_rules {
+      invariant every edges in 0..edge_rules {
+        every line in 0..line_rules {
+          @count(edges, line)
+            == (old self).count(edges, line)
+              + if edges < k { wrong_in_word(triangles[edges], lines[line], word) } else { 0 }
+        }
+      }
+
+      add_counts(edit @by_both[k], lines, triangles[k], word)
+    }
+  } else if edges_matter {
+    add_counts(edit @by_edges, triangles, lines[0], word)
+  } else if lines_matter {
+    add_counts(edit @by_line, lines, triangles[0], word)
+  } else {
+    @common += ((triangles[0] | lines[0]) ^ word).count_ones()
+  }
+}
+
 inline fn varies<n>(words: [u64; n]) -> Bool {
+  claim result or every word in words { word == words[0] }
+
   var differences = u64(0)
   for word in words { differences |= word ^ words[0] }
   differences != 0
@@ -119,6 +252,10 @@ inline fn varies<n>(words: [u64; n]) -> Bool {
 
 // Counts the pixels in which `submitted` differs from each variant, once `others` is drawn over it.
 inline fn add_counts<n>(edit counts: [Int; n], variants: [u64; n], others: u64, submitted: u64) {
+  claim every k in 0..n {
+    counts[k] == old counts[k] + wrong_in_word(variants[k], others, submitted)
+  }
+
   for k in 0..n {
     counts[k] += ((variants[k] | others) ^ submitted).count_ones()
   }

@@ -106,3 +106,39 @@ proof fn part_has_no_more(a: Picture, b: Picture, x: Int, y: Int) {
     wrong_in_rows(a, b, y + 1) <= wrong_in_rows(a, b, rows)
   }
 }
+
+// A picture that has the pixels of two others has the union of their words.
+pub proof fn union_of_words(whole: Picture, a: Picture, b: Picture) {
+  require whole.has_size_of(a), whole.has_size_of(b)
+  require every y in 0..whole.height {
+    every x in 0..whole.width { whole.has(x, y) == (a.has(x, y) or b.has(x, y)) }
+  }
+
+  claim every at in 0..whole.words.size { whole.words[at] == a.words[at] | b.words[at] } by {
+    stride = words_for(whole.width)
+    (y, word) = (at / stride, at % stride)
+    prove 0 <= y < whole.height and at == y * stride + word
+    prove every k in 0..64 {
+      word_bit(whole.words[at], k) == word_bit(a.words[at] | b.words[at], k)
+    } by {
+      bit_is_pixel(whole, y, word, k)
+      bit_is_pixel(a, y, word, k)
+      bit_is_pixel(b, y, word, k)
+    }
+
+    same_bits(whole.words[at], a.words[at] | b.words[at])
+  }
+}
+
+proof fn bit_is_pixel(a: Picture, y: Int, word: Int, k: Int) {
+  require 0 <= y < a.height, 0 <= word < words_for(a.width), 0 <= k < 64
+
+  claim word_bit(a.words[y * words_for(a.width) + word], k) == a.has(64 * word + k, y)
+
+  prove word_bit(a.words[y * words_for(a.width) + word], k)
+    == row_bit(a.words, words_for(a.width), 64 * word + k, y)
+}
+
+proof fn same_bits(a: u64, b: u64) {
+  claim if every k in 0..64 { word_bit(a, k) == word_bit(b, k) } { a == b } by bits
+}
