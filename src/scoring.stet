@@ -43,6 +43,19 @@ pub spec fn true_score(scenes: [Scene], pictures: [Picture], convention: Convent
   wrong_in_scenes(scenes, pictures, convention, min(scenes.size, pictures.size))
 }
 
+pub proof fn zero_means_every_picture_matches(
+  scenes: [Scene],
+  pictures: [Picture],
+  convention: Convention,
+) {
+  require fits(pictures, scenes)
+
+  claim (true_score(scenes, pictures, convention) == 0)
+    == every i in 0..scenes.size { reference.draw(scenes[i], convention) == pictures[i] }
+
+  no_wrong_scenes(scenes, pictures, convention, scenes.size)
+}
+
 // Whether the list has each convention in turn, with its true score.
 pub spec fn are_scores(scores: [Score], scenes: [Scene], pictures: [Picture]) -> Bool {
   scores.size == conventions.size and every i, score in scores {

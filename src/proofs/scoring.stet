@@ -158,3 +158,18 @@ proof fn layers_make_the_picture(
 
   picture.words_count_pixels(whole, submitted)
 }
+
+proof fn no_wrong_scenes(scenes: [Scene], pictures: [Picture], convention: Convention, count: Int) {
+  require fits(pictures, scenes), 0 <= count <= scenes.size
+
+  claim (wrong_in_scenes(scenes, pictures, convention, count) == 0)
+    == every i in 0..count { reference.draw(scenes[i], convention) == pictures[i] }
+
+  if count > 0 {
+    no_wrong_scenes(scenes, pictures, convention, count - 1)
+    picture.equal_means_no_wrong_pixels(
+      reference.draw(scenes[count - 1], convention),
+      pictures[count - 1],
+    )
+  }
+}
