@@ -54,7 +54,19 @@ pub data Choice { name: Text, meaning: Text }
 
 fn describe(name: Str, meaning: Str) -> Choice { Choice { name: name.replace("_", "-"), meaning } }
 
+pub spec fn Axis.choice_count(self) -> Int {
+  match self {
+    :centers => Centers.all.size
+    :vertices => Vertices.all.size
+    :edges => Edges.all.size
+    :rounding => Rounding.all.size
+    :ends => Ends.all.size
+  }
+}
+
 pub fn Axis.choices(self) -> List<Choice> {
+  claim result.size == @choice_count()
+
   match self {
     :centers => Centers.all.map(case => describe(case.name, case.meaning))
     :vertices => Vertices.all.map(case => describe(case.name, case.meaning))

@@ -39,6 +39,9 @@ pub fn decide(scenes: [Scene], pictures: [Picture], scores: [Score], permitted: 
   require pictures.size == scenes.size
   proved require fits(pictures, scenes) and are_scores(scores, scenes, pictures)
 
+  claim never panics
+  claim terminates
+
   // I only pass if one permitted convention matches, and if any does, I pass.
   claim if result.outcome is :passed(convention) {
     permitted.has(convention) and matches(convention, scenes, pictures)
@@ -89,6 +92,7 @@ pub fn decide(scenes: [Scene], pictures: [Picture], scores: [Score], permitted: 
     }
   }
 
+  proof some_score_is_permitted(scores, scenes, pictures, permitted)
   best = best_fit(scores)
   closest_permitted = best_fit(scores.filter(score => permitted.has(score.convention)))
   proof {
@@ -110,6 +114,9 @@ pub fn decide(scenes: [Scene], pictures: [Picture], scores: [Score], permitted: 
   // If a mistake explains every pixel, what's left to show is how it differs from what's permitted.
   shown = if 0 < best.mismatches < closest_permitted.mismatches { best } else { closest_permitted }
   convention = shown.conventions[0]
+  prove shown.conventions.has(convention)
+  prove true_score(scenes, pictures, convention) == shown.mismatches
+  prove permitted.has(convention) or not matches(convention, scenes, pictures)
   outcome: Outcome = match simplest_disagreement(scenes, pictures, convention) {
     some(i) => :failed(compare(i, scenes[i], convention, pictures[i]))
     none if permitted.has(convention) => :passed(convention)

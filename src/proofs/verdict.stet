@@ -63,3 +63,22 @@ proof fn ties_keep_their_order(
     )
   }
 }
+
+proof fn some_score_is_permitted(
+  scores: [Score],
+  scenes: [Scene],
+  pictures: [Picture],
+  permitted: Family,
+) {
+  require are_scores(scores, scenes, pictures)
+
+  claim any score in scores { permitted.has(score.convention) }
+
+  family.is_never_empty(permitted)
+  prove every convention: Convention {
+    any score in scores { score.convention == convention }
+  } by {
+    is_listed(convention)
+    prove scores[conventions.find(convention) else 0].convention == convention
+  }
+}
