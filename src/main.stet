@@ -111,14 +111,24 @@ fn read_scenes(file: cli.FileOrDash) -> List<Scene> {
 // A dump that's been read is at this position in the list of those that are scored.
 type Entry = scored(Size) | damaged(dump.Damage) | unreadable(io.Error)
 
+// Whether there have been `count` verdicts, and each of them was a pass.
+spec fn have_all_passed(count: Int) -> Bool {
+  verdict.decide.calls.size == count
+    and every verdict.decide(_, _, _, _) returned decided { decided.outcome is :passed(_) }
+}
+
 // Reports on each dump in turn, and returns the exit code.
 fn judge(scenes: [Scene], files: [cli.File], permitted: Family) -> u8 {
+  claim if result == 0 { have_all_passed(files.size) }
+
   var dumps = List<List<Picture>>()
   entries = files.map(file => read_entry(file, scenes, edit dumps))
   scores = scoring.score_all(scenes, dumps)
 
   var code: u8 = 0
   for i, entry in entries {
+    invariant if code == 0 { have_all_passed(i) }
+
     name = printf.replace_control_chars(files[i].text())
     match entry {
       :scored(at) => {
