@@ -1,5 +1,8 @@
 // These tests run the real main on a simulated machine.
+import random
 import server/scenarios { CommandResult, run_command, write_file }
+import ./convention { conventions }
+import ./plain_judge
 
 const two_scenes = "scene 3 3\ntriangle 0.5 0.5 2.5 0.5 0.5 2.5\nscene 3 1\nline 0.5 0.5 2.5 0.5\n"
 const top_left_dump = "P1\n3 3\n110\n100\n000\nP1\n3 1\n111\n"
@@ -180,4 +183,74 @@ test "a mistake with other errors on top is shown against the mistake" with scen
         + "  the simplest scene that disagrees is number 2:\n"
     )
   })
+}
+
+// Judges the dumps in one run, and expects the plain judge's reports and exit code.
+fn check_contest(scenes: [Scene], dumps: [List<Picture>], permit: Str) {
+  permitted = Family.standard().amended(permit).members()
+  var command = "judge - --permit '{permit}'", lines = List<Text>(), exit_code = 0
+  for i, pictures in dumps {
+    name = "entrant{i}"
+    write_file(name, pictures.map(drawn => dump.write(drawn)).join(""))
+    command.add(" {name}")
+    (has_passed, wanted) = plain_judge.judge(name, scenes, pictures, permitted)
+    lines += wanted
+    if not has_passed { exit_code = 1 }
+  }
+
+  result = run_command(command, input: scenes.map(made => made.text()).join(""))
+  expect plain_judge.spelled_out(result.stdout) == lines
+  expect Int(result.exit_code) == exit_code and result.stderr == ""
+}
+
+// One of the candidates' pictures, with up to two stray pixels.
+fn any_dump(edit rng: random.Rng, scenes: [Scene], candidates: [Convention]) -> List<Picture> {
+  convention = candidates[rng.below(candidates.size)]
+  var pictures = scenes.map(made => reference.draw(made, convention))
+  for _ in 0..rng.below(3) {
+    edit spoiled = pictures[rng.below(scenes.size)]
+    spoiled.set(rng.below(spoiled.width), rng.below(spoiled.height))
+  }
+
+  pictures
+}
+
+test "a contest's reports are those of a plain judge" (seed: u64) with scenarios {
+  set_time_limit(120s)
+  var rng = random.new(seed)
+  permit = ["centers=any", "edges=inclusive", "vertices=any", "ends=neither,end"][rng.below(4)]
+  scenes = List.filled_by(rng.between(2, 4), _ => {
+    if rng.chance(0.5) {
+      generator.probes[rng.below(generator.probes.size)]
+    } else {
+      generator.random_scene(seed, rng.below(70), 4)
+    }
+  })
+
+  permitted = Family.standard().amended(permit).members()
+  dumps = [any_dump(edit rng, scenes, conventions), any_dump(edit rng, scenes, permitted)]
+  with_tool(() => check_contest(scenes, dumps, permit))
+}
+
+test "ten mismatches are all listed, and an eleventh is counted" with scenarios {
+  set_time_limit(120s)
+  scenes = scene.parse("scene 1 1\nscene 6 2")
+  var submitted = Picture(6, 2)
+  for i in 0..each(10, 11) { submitted.set(i % 6, i / 6) }
+  with_tool(() => check_contest(scenes, [[Picture(1, 1), submitted]], "centers=any"))
+}
+
+test "a tie of just two conventions is counted" with scenarios {
+  set_time_limit(120s)
+
+  // With no lines in the scenes, both of the permitted conventions are as close.
+  scenes = generator.probes[1..3]
+  pictures = scenes.map(made => reference.draw(made, Convention { edges: :inclusive }))
+  with_tool(
+    () => check_contest(
+      scenes,
+      [pictures],
+      "centers=half edges=top-left rounding=high,low ends=both",
+    )
+  )
 }

@@ -1,0 +1,139 @@
+// A slow, plain judge, which writes the report that an entrant should get. It draws with the model,
+// compares a pixel at a time, and gives each tied convention a line of its own.
+import ./convention { Convention, conventions }
+import ./enlarge
+import ./family { Family }
+import ./model
+import ./picture { Picture }
+import ./scene { Scene }
+
+const not_permitted = " (not permitted)"
+
+// Rewrites a real report as this judge would lay it out: each list of ties is spelled out and
+// sorted, without the lines that say what a mistake means.
+pub fn spelled_out(report: Str) -> List<Text> {
+  var lines = List<Text>(), ties = List<Text>()
+  for line in report.lines() {
+    if line.starts_with("    centers=") {
+      mark = if line.ends_with(not_permitted) { not_permitted } else { "" }
+      family = Family.standard().amended(line.trim_suffix(not_permitted))
+      for member in family.members() { ties.push("{Family.of(member)}{mark}") }
+    } else if ties.is_empty() or not line.starts_with("      ") {
+      lines += ties.sorted()
+      ties.clear()
+      if not line.is_blank() { lines.push(line.trim()) }
+    }
+  }
+
+  lines
+}
+
+fn wrong_pixels(expected: Picture, submitted: Picture) -> List<(Int, Int)> {
+  var found = List<(Int, Int)>()
+  for y in 0..expected.height {
+    for x in 0..expected.width {
+      if expected.at(x, y) != submitted.at(x, y) { found.push((x, y)) }
+    }
+  }
+
+  found
+}
+
+// Returns the fewest pixels that a candidate gets wrong, and the candidates that get that many.
+fn closest(
+  candidates: [Convention],
+  scenes: [Scene],
+  pictures: [Picture],
+) -> (Int, List<Convention>) {
+  var fewest = Int.max_value(), tied = List<Convention>()
+  for convention in candidates {
+    var wrong = 0
+    for i, scene in scenes {
+      wrong += wrong_pixels(model.draw(scene, convention), pictures[i]).size
+    }
+
+    if wrong < fewest { (fewest, tied) = (wrong, []) }
+    if wrong == fewest { tied.push(convention) }
+  }
+
+  (fewest, tied)
+}
+
+fn pixels(count: Int) -> Text {
+  if count == 1 { "1 pixel" } else { "{count} pixels" }
+}
+
+fn list_ties(tied: [Convention], permitted: [Convention]) -> List<Text> {
+  var lines =
+    tied.map(each => "{Family.of(each)}{if permitted.has(each) { "" } else { not_permitted }}")
+  lines.sort()
+  if tied.size >= 2 { lines.push("({tied.size} combinations fit equally well.)") }
+  lines
+}
+
+// Returns whether the entrant passes, and the lines of the report.
+pub fn judge(
+  name: Str,
+  scenes: [Scene],
+  pictures: [Picture],
+  permitted: [Convention],
+) -> (Bool, List<Text>) {
+  (fewest, best) = closest(conventions, scenes, pictures)
+  (fewest_permitted, best_permitted) = closest(permitted, scenes, pictures)
+  has_passed = fewest_permitted == 0
+
+  var lines: List<Text> = ["{name}: {if has_passed { "PASS" } else { "FAIL" }}"]
+  lines.push(
+    if fewest == 0 {
+      "Every pixel of {scenes.size} scenes is explained by:"
+    } else {
+      "No convention explains every pixel. The best fit, with {pixels(fewest)} wrong, is:"
+    }
+  )
+  lines += list_ties(best, permitted)
+
+  is_mistake = best.all(each => not permitted.has(each))
+  if is_mistake {
+    lines.push("The closest permitted convention, with {pixels(fewest_permitted)} wrong, is:")
+    lines += list_ties(best_permitted, permitted)
+  }
+
+  if not has_passed {
+    lines += show(
+      if is_mistake and fewest > 0 { best[0] } else { best_permitted[0] },
+      scenes,
+      pictures,
+    )
+  }
+
+  (has_passed, lines)
+}
+
+fn show(convention: Convention, scenes: [Scene], pictures: [Picture]) -> List<Text> {
+  var disagreeing = List<(Int, Int, Int)>()
+  for i, scene in scenes {
+    if model.draw(scene, convention) != pictures[i] {
+      disagreeing.push((scene.shapes.size, scene.width * scene.height, i))
+    }
+  }
+
+  (_, _, at) = disagreeing.sorted()[0]
+  (expected, submitted) = (model.draw(scenes[at], convention), pictures[at])
+  wrong = wrong_pixels(expected, submitted)
+
+  var lines: List<Text> = [
+    "Compared with {Family.of(convention)},",
+    "the simplest scene that disagrees is number {at + 1}:",
+  ]
+  for line in scenes[at].text().lines() { lines.push(line) }
+  for line in enlarge.overlay(expected, submitted, wrong[0].0, wrong[0].1) {
+    if not line.is_blank() { lines.push(line.trim()) }
+  }
+
+  for (x, y) in wrong.first_items(10) {
+    lines.push("({x}, {y}): expected {Int(expected.at(x, y))}, submitted {Int(submitted.at(x, y))}")
+  }
+
+  if wrong.size >= 11 { lines.push("and {wrong.size - 10} more") }
+  lines
+}
