@@ -26,6 +26,15 @@ test "scenes prints the probes, and then random scenes that the seed repeats" wi
   })
 }
 
+test "scenes prints each of the seed's series in turn, at the size that's asked" with scenarios {
+  with_tool(() => {
+    expect scene.parse(run_command("scenes").stdout)
+      == generator.probes + List.filled_by(200, i => generator.random_scene(1, i, 16))
+    expect scene.parse(run_command("scenes --seed 7 --count 30 --size 99").stdout)
+      == generator.probes + List.filled_by(30, i => generator.random_scene(7, i, 99))
+  })
+}
+
 test "draw prints a dump under the convention that's named" with scenarios {
   with_tool(() => {
     expect run_command("draw scenes") == CommandResult { stdout: top_left_dump }
@@ -139,6 +148,14 @@ test "a damaged or missing dump changes nobody else's report" with scenarios {
     expect run_command("judge scenes cut ann") == CommandResult { exit_code: 1, stdout: cut + ann }
     expect run_command("judge scenes ann gone cut bo")
       == CommandResult { ..refusal("\"gone\": no such file or folder"), stdout: ann + cut + bo }
+  })
+}
+
+test "a dump's name can't forge a line that says PASS" with scenarios {
+  with_tool(() => {
+    write_file("eve: PASS\nnobody", "")
+    printed = run_command("judge scenes 'eve: PASS\nnobody'").stdout
+    expect printed.lines()[0].ends_with("nobody: FAIL")
   })
 }
 
