@@ -5,6 +5,7 @@
 - **What does a scene "still" disagree with?** We take it to be the best fit. If a mistake explains every pixel, nothing disagrees with that, so the scene is then shown against the closest permitted convention.
 - **What are the formats?** SPEC.md gives none. Scenes are lines of text, and a dump is one black-and-white PBM picture for each scene. So a pixel that's drawn twice looks like one that's drawn once.
 - **How large can a scene be?** SPEC.md gives no limit. To keep the arithmetic exact and the memory bounded, a canvas is at most 4,096 pixels on a side, and a coordinate is a multiple of 1/16 within a million pixels of 0.
+- **How large can a dump be?** SPEC.md gives no limit, but an entrant's program that prints without end mustn't use up the judge's memory. So a dump fails unjudged if it has more than 256 MiB, plus 16 bytes for each pixel of the scenes.
 
 ## Rules that must always hold
 1. I pass only if one and the same permitted convention matches every pixel of every scene, and if one does, I pass.

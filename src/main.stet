@@ -109,7 +109,7 @@ fn read_scenes(file: cli.FileOrDash) -> List<Scene> {
 }
 
 // A dump that's been read is at this position in the list of those that are scored.
-type Entry = scored(Size) | damaged(dump.Damage) | unreadable(io.Error)
+type Entry = scored(Size) | damaged(dump.Damage) | too_large | unreadable(io.Error)
 
 // Whether there have been `count` verdicts, and each of them was a pass.
 spec fn have_all_passed(count: Int) -> Bool {
@@ -142,6 +142,11 @@ fn judge(scenes: [Scene], files: [cli.File], permitted: Family) -> u8 {
         Console.print("{name}: FAIL\n  The dump can't be judged: {damage}.\n")
         code = max(code, failed_code)
       }
+      :too_large => {
+        limit = max_dump_bytes(scenes).with_commas()
+        Console.print("{name}: FAIL\n  The dump can't be judged: it has more than {limit} bytes.\n")
+        code = max(code, failed_code)
+      }
       :unreadable(error) => code = complain("{error}")
     }
   }
@@ -149,8 +154,17 @@ fn judge(scenes: [Scene], files: [cli.File], permitted: Family) -> u8 {
   code
 }
 
+// An entrant's program may print without end. Reading all of that would use up the memory, and
+// nobody would get a report. This leaves far more room than any spacing or comments need.
+fn max_dump_bytes(scenes: [Scene]) -> Size {
+  (256 << 20) + 16 * scenes.sum(each => each.width * each.height)
+}
+
 fn read_entry(file: cli.File, scenes: [Scene], edit dumps: List<List<Picture>>) -> Entry {
-  bytes = io.reader(file.path()).read_all() catch error { return :unreadable(error) }
+  bytes = io.reader(file.path()).read_all(max_dump_bytes(scenes)) catch error {
+    return if error.reason is :too_large { :too_large } else { :unreadable(error) }
+  }
+
   dumps.push(dump.parse(bytes, scenes) catch damage { return :damaged(damage) })
   :scored(dumps.size - 1)
 }

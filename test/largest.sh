@@ -32,3 +32,15 @@ code=0
 [ "$code" = 1 ]
 [ "$(grep -c '^good: PASS$' report)" = 250 ]
 [ "$(grep -c '^bad: FAIL$' report)" = 250 ]
+
+# A dump may have 256 MiB, and 16 bytes for each pixel. One byte more fails, and the other entrants
+# are still judged. These end in a comment of zeros, which takes no room on the disk.
+printf 'scene 2 3\nscene 1 1\n' > blank
+for name in fits runaway; do printf 'P1 2 3 000000 P1 1 1 0 #' > $name; done
+python3 -c 'import os; limit = 2**28 + 16 * 7; os.truncate("fits", limit); os.truncate("runaway", limit + 1)'
+code=0
+"$PROGRAM" judge blank runaway fits > report || code=$?
+[ "$code" = 1 ]
+expect_line 'runaway: FAIL'
+expect_line "  The dump can't be judged: it has more than 268,435,568 bytes."
+expect_line 'fits: PASS'
