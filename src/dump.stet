@@ -101,12 +101,11 @@ fn Reader.picture(edit self, scene: Scene) -> Picture fails Problem {
   is_raw = @header(scene)
   var drawn = Picture(scene.width, scene.height)
   for y in 0..scene.height {
-    invariant @bytes == old @bytes and drawn.width == scene.width and drawn.height == scene.height
     invariant has_reached(@bytes, header, scene, 0, y, @at)
     invariant is_read_up_to(drawn, @bytes, header, scene, 0, y)
 
     for x in 0..scene.width by 64 {
-      invariant @bytes == old @bytes and drawn.width == scene.width and drawn.height == scene.height
+      // The reader is just past the bytes of the pixels that have been stored.
       invariant has_reached(@bytes, header, scene, min(x, scene.width), y, @at)
       invariant is_read_up_to(drawn, @bytes, header, scene, x, y)
 
@@ -157,7 +156,6 @@ fn Reader.skip_blanks(edit self) {
     invariant @at == @bytes.size or not spaces.has(@bytes[@at])
 
     @skip_comment()
-    proof spaces_are_blanks(@bytes, @at)
     @at = @bytes.skip(@at, spaces)
   }
 }
@@ -202,8 +200,6 @@ fn Reader.plain_pixels(edit self, count: WordPixels) -> u64 fails Problem {
       has_bit(bits, found - 1 - k) == (pbm.plain_digit(@bytes, old @at, k) == '1')
     }
 
-    prove pbm.plain_digit(@bytes, old @at, found)
-      == pbm.byte_at(@bytes, pbm.blanks_end(@bytes, @at))
     byte = @bytes.get(@at) else fail :cut_short
     if byte | 1 == '1' {
       bits = (bits <<% 1) | u64(byte & 1)

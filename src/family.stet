@@ -123,13 +123,7 @@ pub fn group(listed: [Convention]) -> List<Family> {
   claim every convention: Convention { any_has(result, convention) == listed.has(convention) }
 
   var families = listed.map(convention => Family.of(convention))
-  for axis in reverse 0..Axis.all.size {
-    invariant every convention: Convention {
-      any_has(families, convention) == listed.has(convention)
-    }
-
-    families = joined_on(axis, families)
-  }
+  for axis in reverse 0..Axis.all.size { families = joined_on(axis, families) }
 
   families
 }

@@ -71,7 +71,6 @@ pub fn draw(edit canvas: Picture, start: Vertex, end: Vertex, rounding: Rounding
   (width, height) = (canvas.width, canvas.height)
   if (end.x - start.x).abs() >= (end.y - start.y).abs() {
     walk(start, end, rounding, ends, width, (x, y) => {
-      invariant canvas.has_size_of(old canvas)
       invariant every row in 0..height {
         every column in 0..width {
           canvas.has(column, row)
@@ -84,7 +83,6 @@ pub fn draw(edit canvas: Picture, start: Vertex, end: Vertex, rounding: Rounding
     })
   } else {
     walk(transposed(start), transposed(end), rounding, ends, height, (y, x) => {
-      invariant canvas.has_size_of(old canvas)
       invariant every row in 0..height {
         every column in 0..width {
           canvas.has(column, row)
@@ -129,8 +127,9 @@ inline fn walk(
   depth = left.y * run + (first * subpixels - left.x) * rise
   var row = depth.floor_div(whole), past = depth.floor_mod(whole)
   for column in first..=last {
-    invariant 0 <= past < whole
+    // Stepping never drifts: this is the line's exact position in the column.
     invariant row * whole + past == left.y * run + (column * subpixels - left.x) * rise
+    invariant 0 <= past < whole
     invariant -2 * max_pixels - column <= row <= 2 * max_pixels + column
 
     proof rounds_to_the_one_row(start, end, rounding, column, row, past)

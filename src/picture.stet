@@ -209,7 +209,6 @@ pub fn first_mismatches(expected: Picture, submitted: Picture, limit: Size) -> L
     invariant found.size == wrong_in_rows(expected, submitted, y)
 
     for x in 0..expected.width {
-      invariant found.size <= limit and is_in_order(found, expected, submitted)
       invariant found.size
         == wrong_in_rows(expected, submitted, y) + wrong_in_row(expected, submitted, y, x)
 

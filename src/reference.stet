@@ -59,7 +59,6 @@ pub fn draw_triangles(edit canvas: Picture, scene: Scene, grid: Grid, edges: Edg
   }
 
   for done, shape in scene.shapes {
-    invariant canvas.has_size_of(old canvas)
     invariant every y in 0..canvas.height {
       every x in 0..canvas.width {
         canvas.has(x, y)
@@ -83,7 +82,6 @@ pub fn draw_lines(edit canvas: Picture, scene: Scene, grid: Grid, rounding: Roun
   }
 
   for done, shape in scene.shapes {
-    invariant canvas.has_size_of(old canvas)
     invariant every y in 0..canvas.height {
       every x in 0..canvas.width {
         canvas.has(x, y)

@@ -140,7 +140,6 @@ fn draw_layers(scene: Scene, grid: Grid) -> Layers {
   if scene.shapes.any(shape => shape is :triangle(_, _, _)) {
     layers.triangles = List.filled(edge_rules, Picture(scene.width, scene.height))
     for done, edges in Edges.all {
-      invariant layers.lines.size == 0 and layers.triangles.size == edge_rules
       invariant every rule: Edges {
         is_triangle_layer(layers.triangles[Int(rule)], scene, grid, rule, Int(rule) < done)
       }
@@ -152,11 +151,9 @@ fn draw_layers(scene: Scene, grid: Grid) -> Layers {
   if scene.shapes.any(shape => shape is :line(_, _)) {
     layers.lines = List.filled(line_rules, Picture(scene.width, scene.height))
     for done, rounding in Rounding.all {
-      invariant has_triangle_layers(layers.triangles, scene, grid)
       invariant has_first_line_layers(layers.lines, scene, grid, 4 * done)
 
       for ends_done, ends in Ends.all {
-        invariant has_triangle_layers(layers.triangles, scene, grid)
         invariant has_first_line_layers(layers.lines, scene, grid, 4 * done + ends_done)
 
         reference.draw_lines(
@@ -187,8 +184,7 @@ simd fn compare(layers: Layers, submitted: [[u64]], edit tallies: [Tally]) {
   first = submitted.first() else return
   var triangles = [u64(0); edge_rules], lines = [u64(0); line_rules]
   for at in 0..first.size {
-    invariant every k in layers.triangles.size..edge_rules { triangles[k] == 0 }
-    invariant every k in layers.lines.size..line_rules { lines[k] == 0 }
+    // Under each pair of rules, a tally has gained the wrong bits of the words so far.
     invariant every entrant in 0..tallies.size {
       has_added(old tallies[entrant], tallies[entrant], layers, submitted[entrant], at)
     }
@@ -235,17 +231,7 @@ inline fn Tally.add_word(
   }
 
   if edges_matter and lines_matter {
-    for k in 0..edge_rules {
-      invariant every edges in 0..edge_rules {
-        every line in 0..line_rules {
-          @count(edges, line)
-            == (old self).count(edges, line)
-              + if edges < k { wrong_in_word(triangles[edges], lines[line], word) } else { 0 }
-        }
-      }
-
-      add_counts(edit @by_both[k], lines, triangles[k], word)
-    }
+    for k in 0..edge_rules { add_counts(edit @by_both[k], lines, triangles[k], word) }
   } else if edges_matter {
     add_counts(edit @by_edges, triangles, lines[0], word)
   } else if lines_matter {

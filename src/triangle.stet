@@ -70,12 +70,10 @@ pub fn draw(edit canvas: Picture, a: Vertex, b: Vertex, c: Vertex, rule: Edges) 
         == (top <= y <= bottom and sides[0].has(x, y) and sides[1].has(x, y) and sides[2].has(x, y))
     }
   } by {
-    half_planes_cover(a, b, c, rule, x, y)
     stays_between_corners(a, b, c, rule, x, y)
   }
 
   for y in top..=bottom {
-    invariant canvas.has_size_of(old canvas)
     invariant every row in 0..canvas.height {
       every x in 0..canvas.width {
         canvas.has(x, row)

@@ -63,10 +63,7 @@ proof fn reads_a_word(bytes: [u8], header: Int, scene: Scene, x: Int, y: Int, co
       }
   }
 
-  if is_raw {
-    scaling_keeps_order(y, scene.height, pbm.row_bytes(scene))
-  } else {
-    scaling_keeps_order(y, scene.height, scene.width)
+  if not is_raw {
     plain_pixels_join(bytes, pbm.pixels_start(bytes, header), y * scene.width + x, count)
   }
 }

@@ -22,11 +22,7 @@ proof fn rounds_to_the_one_row(
   claim every y: Int {
     has_row(start, end, rounding, x, y) == (y == round(row, past, whole, rounding, descent))
   } by {
-    unfold has_row(start, end, rounding, x, y)
     gap = (row - y) * whole + past
     prove has_row(start, end, rounding, x, y) == is_rounded_here(gap, 8 * run, rounding, descent, y)
-    scaling_keeps_order(row - y, -2, whole)
-    scaling_keeps_order(row - y, -1, whole)
-    scaling_keeps_order(row - y, 0, whole)
   }
 }

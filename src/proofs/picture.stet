@@ -52,7 +52,6 @@ proof fn word_counts_pixels(a: Picture, b: Picture, y: Int, word: Int, bits: Int
     word_counts_pixels(a, b, y, word, k)
     x = 64 * word + k
     prove a.has(x, y) == word_bit(a.words[at], k) and b.has(x, y) == word_bit(b.words[at], k)
-    prove word_bit(a.words[at] ^ b.words[at], k) == (a.has(x, y) != b.has(x, y))
   }
 }
 

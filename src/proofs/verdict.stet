@@ -28,7 +28,6 @@ proof fn lowest_score_is_closest(
     is_listed(convention)
     at = conventions.find(convention) else 0
     prove scores[at].convention == convention
-    prove if is_candidate(convention) { candidates.has(scores[at]) }
   }
 }
 
@@ -79,6 +78,5 @@ proof fn some_score_is_permitted(
     any score in scores { score.convention == convention }
   } by {
     is_listed(convention)
-    prove scores[conventions.find(convention) else 0].convention == convention
   }
 }
