@@ -19,7 +19,7 @@
 - One convention covers both lines and triangles, so they have to share their centers and their rounding of vertices.
 - A fit is measured by the number of wrong pixels, added up over all the scenes.
 - The simplest scene has the fewest shapes, then the smallest area, and then comes first in the file.
-- If the best fits tie, the picture is drawn for the first one, and a permitted one comes before a mistake. Mistakes are only spelled out if no permitted convention fits as well.
+- If the best fits tie, the picture is drawn for the first one in the order that `rules` lists the choices, and a permitted one comes before a mistake. Mistakes are only spelled out if no permitted convention fits as well.
 - A report lists a scene's first ten mismatches, in reading order, and counts the rest. Its picture is cropped to 16 by 16 pixels around the first.
 - A line at exactly 45 degrees is drawn by columns. So is one of no length, which draws only under `ends=both`.
 - A level or upright line that's halfway between two pixels takes the higher coordinate under `rounding=start` and `rounding=end`.
