@@ -125,6 +125,18 @@ test "a failure names the mistake, and shows a scene where it matters" with scen
   })
 }
 
+test "an option that's given twice is refused, so that neither use is ignored" with scenarios {
+  with_tool(() => {
+    write_file("ann", top_left_dump)
+    expect run_command("judge scenes ann --permit ends=start").exit_code == 1
+    expect run_command("judge scenes ann --permit ends=start --permit centers=half")
+      == refusal("--permit was given twice (see --help)")
+    expect run_command("draw scenes --as ends=start --as centers=half")
+      == refusal("--as was given twice (see --help)")
+    expect run_command("scenes --seed 1 --seed 2") == refusal("--seed was given twice (see --help)")
+  })
+}
+
 test "pixels that no convention explains are counted, and the first ten are listed" with scenarios {
   with_tool(() => {
     write_file("cy", "P1 4 3 1111 1111 1111")
