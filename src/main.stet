@@ -49,7 +49,7 @@ const failed_code: u8 = 1
 const trouble_code: u8 = 2
 
 fn main() -> u8 {
-  command = cli.read<Command>("rasterjudge") catch e { return cli.report(e) }
+  command = cli.read<Command>("rasterjudge", reject_repeats: true) catch e { return cli.report(e) }
   run(command) catch e {
     match e {
       Trouble(trouble) => complain(trouble.message)
