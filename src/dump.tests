@@ -9,6 +9,11 @@ test "plain and raw pictures can be mixed, with comments and any spacing" {
   expect parse(bytes, canvases([(3, 2), (2, 2)])) == [from_art("#.# .#."), from_art("#. .#")]
 }
 
+test "a comment ends at CR too, and a form feed or a vertical tab is white space" {
+  text = each("P1\r# mine\r2 1\r10\r", "P1 2 1 1# half\r0", "P1\u{c}2\u{b}1\n1\u{b}0\u{c}")
+  expect parse(text, canvases([(2, 1)])) == [from_art("#.")]
+}
+
 test "raw bytes that look like white space or a comment are pixels" {
   expect parse("P4 8 2\n\n#", canvases([(8, 2)])) == [from_art("....#.#. ..#...##")]
 }
@@ -35,6 +40,11 @@ test complaint {
   "P1 2 1 1 P1 1 1 1"   => "picture 1 has too few pixels (at byte 9)"
   "P4 2 1\n"            => "picture 1 has too few pixels (at byte 7)"
   "P1 2 1 10 P1 1 1 11" => "there's more after picture 2, which should be the last (at byte 18)"
+}
+
+test "a comment that ends at CR doesn't hide the pixels after it" {
+  expect complaint("P1 2 1 10 P1 1 1 1#\r1")
+    == "there's more after picture 2, which should be the last (at byte 20)"
 }
 
 type Width = Int where 1 <= it <= 200

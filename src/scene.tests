@@ -5,6 +5,12 @@ test "comments, blank lines and CR LF are allowed" {
     == [Scene { width: 8, height: 6, shapes: [line] }, Scene { width: 1, height: 4096, shapes: [] }]
 }
 
+test "a line and its comment can end at LF, CR LF or CR" {
+  ending = each("\n", "\r\n", "\r")
+  expect parse("scene 3 1 # wide{ending}line 0 0 3 0{ending}") == parse("scene 3 1\nline 0 0 3 0")
+  expect parse("scene 3 1{ending}{ending}circle") fails :at_line(3, :unknown_word)
+}
+
 test parse_coordinate {
   "1000000"              => 16_000_000
   "-1000000.0"           => -16_000_000
