@@ -7,7 +7,16 @@ pub spec fn byte_at(bytes: [u8], at: Int) -> Int {
   if 0 <= at < bytes.size { bytes[at] } else { -1 }
 }
 
-spec fn is_space(byte: Int) -> Bool { byte == ' ' or byte == '\t' or byte == '\r' or byte == '\n' }
+// White space is a space, a tab, LF, a vertical tab, a form feed or CR.
+spec fn is_space(byte: Int) -> Bool { byte == ' ' or '\t' <= byte <= '\r' }
+
+// The first CR or LF from `at` on, or else the end of the bytes. A comment runs up to there.
+pub spec fn line_end(bytes: [u8], at: Int) -> Int {
+  decreases bytes.size - at
+  claim at <= result <= max(at, bytes.size)
+
+  if byte_at(bytes, at) is -1 | '\r' | '\n' { at } else { line_end(bytes, at + 1) }
+}
 
 // Where the white space and comments that start at `at` end.
 pub spec fn blanks_end(bytes: [u8], at: Int) -> Int {
@@ -17,7 +26,7 @@ pub spec fn blanks_end(bytes: [u8], at: Int) -> Int {
   if is_space(byte_at(bytes, at)) {
     blanks_end(bytes, at + 1)
   } else if byte_at(bytes, at) == '#' {
-    blanks_end(bytes, at + bytes[at..].find_or_end('\n'))
+    blanks_end(bytes, line_end(bytes, at + 1))
   } else {
     at
   }
