@@ -85,7 +85,7 @@ pub fn parse(bytes: [u8], scenes: [Scene]) -> List<Picture> fails Damage {
   pictures
 }
 
-const spaces = ascii_set(" \t\r\n")
+const spaces = ascii_set(" \t\n\u{b}\u{c}\r")
 const digits = ascii_set("0123456789")
 
 type Reader { bytes: [u8], at: Size } where at <= bytes.size
@@ -161,7 +161,15 @@ fn Reader.skip_blanks(edit self) {
 }
 
 // A comment runs from # to the end of its line.
-fn Reader.skip_comment(edit self) { @at += @bytes[@at..].find_or_end('\n') }
+fn Reader.skip_comment(edit self) {
+  claim @bytes == old @bytes and @at == pbm.line_end(@bytes, old @at)
+
+  while @bytes.get(@at) is some(byte) and byte is not '\r' | '\n' {
+    invariant @bytes == old @bytes and pbm.line_end(@bytes, @at) == pbm.line_end(@bytes, old @at)
+
+    @at += 1
+  }
+}
 
 fn Reader.number(edit self) -> Int fails Problem {
   spec written = pbm.number_at(old @bytes, old @at)

@@ -41,8 +41,10 @@ pub fn parse(text: [u8]) -> List<Scene> fails BadScenes {
   // With no scenes, every entrant would pass.
   claim if succeeds { result.size > 0 }
 
+  // A line can end at LF, CR LF or CR.
+  with_lf = text.replace("\r\n", "\n").replace("\r", "\n")
   var scenes = List<Scene>()
-  for index, line in text.split('\n').list() {
+  for index, line in with_lf.split('\n').list() {
     (content, _) = line.cut('#')
     parse_line(content.words().list(), edit scenes) catch problem {
       fail :at_line(index + 1, problem)
