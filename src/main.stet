@@ -121,6 +121,10 @@ spec fn have_all_passed(count: Int) -> Bool {
 fn judge(scenes: [Scene], files: [cli.File], permitted: Family) -> u8 {
   claim if result == 0 { have_all_passed(files.size) }
 
+  // The entrant decides how long a dump is, so it's only ever asked for a few bytes at a time.
+  claim never uses files except [io.open, io.File.into_reader, io.Reader.fill]
+  claim before io.Reader.fill(_, wanted) { wanted <= 8 }
+
   var dumps = List<List<Picture>>()
   entries = files.map(file => read_entry(file, scenes, edit dumps))
   scores = scoring.score_all(scenes, dumps)
