@@ -8,6 +8,7 @@ must not panic
 
 part proofs/dump
 
+import io
 import ./pbm
 import ./picture { Picture, word_bit }
 import ./scene { Scene }
@@ -54,64 +55,120 @@ pub spec fn spells(bytes: [u8], scenes: [Scene], pictures: [Picture]) -> Bool {
   }
 }
 
-pub fn parse(bytes: [u8], scenes: [Scene]) -> List<Picture> fails Damage {
+// Whether `bytes` are the whole file, as far as its reads have shown. They're never all in memory,
+// so each claim below is about whichever bytes the file has.
+spec fn has_bytes(input: io.Reader, bytes: [u8]) -> Bool {
+  io.holds(input.name, bytes) and bytes.size <= input.end
+}
+
+spec fn is_same_file(a: io.Reader, b: io.Reader) -> Bool { a.name == b.name and a.end == b.end }
+
+// Reads a dump as it arrives, and keeps nothing but its pictures.
+pub fn parse(edit input: io.Reader, scenes: [Scene]) -> List<Picture> fails Damage | io.Error {
   require scenes.size > 0
+  proved require input.position() == 0
 
-  claim succeeds == pbm.is_whole_dump(bytes, scenes)
-  claim if succeeds { fits(result, scenes) and spells(bytes, scenes, result) }
-  claim terminates
+  claim never uses files except [io.Reader.fill]
+  claim if succeeds { fits(result, scenes) }
+  claim every bytes: List<u8> {
+    if has_bytes(old input, bytes) and not fails io.Error(_) {
+      succeeds == pbm.is_whole_dump(bytes, scenes) and if succeeds { spells(bytes, scenes, result) }
+    }
+  }
 
-  var reader = Reader { bytes, at: 0 }, pictures = List<Picture>()
+  var pictures = List<Picture>()
   for i, scene in scenes {
-    invariant reader.bytes == bytes and pictures.size == i
-    invariant pbm.blanks_end(bytes, reader.at) == pbm.picture_start(bytes, scenes, i)
-    invariant every k in 0..i {
-      pbm.has_picture(bytes, pbm.picture_start(bytes, scenes, k), scenes[k])
-        and is_read_from(pictures[k], bytes, pbm.picture_start(bytes, scenes, k), scenes[k])
+    invariant is_same_file(input, old input) and fits(pictures, scenes[..i])
+    invariant every bytes: List<u8> {
+      if has_bytes(old input, bytes) {
+        pbm.blanks_end(bytes, input.position()) == pbm.picture_start(bytes, scenes, i)
+          and every k in 0..i {
+            pbm.has_picture(bytes, pbm.picture_start(bytes, scenes, k), scenes[k])
+              and is_read_from(pictures[k], bytes, pbm.picture_start(bytes, scenes, k), scenes[k])
+          }
+      }
     }
 
-    drawn = reader.picture(scene) catch problem {
-      fail Damage { scene: i, offset: reader.at, problem }
+    drawn = read_picture(edit input, scene) catch Problem(problem) {
+      fail Damage { scene: i, offset: input.position(), problem }
     }
 
     pictures.push(drawn)
   }
 
-  reader.skip_blanks()
-  if reader.at < bytes.size {
-    fail Damage { scene: scenes.size - 1, offset: reader.at, problem: :extra }
+  if skip_blanks(edit input) is not none {
+    fail Damage { scene: scenes.size - 1, offset: input.position(), problem: :extra }
   }
 
   pictures
 }
 
 const spaces = ascii_set(" \t\n\u{b}\u{c}\r")
-const digits = ascii_set("0123456789")
 
-type Reader { bytes: [u8], at: Size } where at <= bytes.size
-
-fn Reader.picture(edit self, scene: Scene) -> Picture fails Problem {
-  spec header = pbm.blanks_end(old @bytes, old @at)
-  claim @bytes == old @bytes
-  claim succeeds == pbm.has_picture(@bytes, header, scene)
-  claim if succeeds {
-    @at == pbm.picture_end(@bytes, header, scene) and is_read_from(result, @bytes, header, scene)
+// Returns the next byte without moving past it, or none at the end.
+inline fn peek(edit input: io.Reader) -> u8? fails io.Error {
+  claim is_same_file(input, old input) and input.position() == (old input).position()
+  claim if succeeds and result is not none { input.buffered().size > 0 }
+  claim every bytes: List<u8> {
+    if has_bytes(old input, bytes) and succeeds { result == bytes.get(input.position()) }
   }
 
-  is_raw = @header(scene)
+  if input.fill(1) > 0 { input.buffered()[0] } else { none }
+}
+
+fn read_picture(edit input: io.Reader, scene: Scene) -> Picture fails Problem | io.Error {
+  spec from = (old input).position()
+  claim is_same_file(input, old input)
+  claim if succeeds {
+    result.width == scene.width and result.height == scene.height
+  }
+
+  claim every bytes: List<u8> {
+    header = pbm.blanks_end(bytes, from)
+    if has_bytes(old input, bytes) and not fails io.Error(_) {
+      succeeds == pbm.has_picture(bytes, header, scene)
+        and if succeeds {
+          input.position() == pbm.picture_end(bytes, header, scene)
+            and is_read_from(result, bytes, header, scene)
+        }
+    }
+  }
+
+  is_raw = read_header(edit input, scene)
   var drawn = Picture(scene.width, scene.height)
   for y in 0..scene.height {
-    invariant has_reached(@bytes, header, scene, 0, y, @at)
-    invariant is_read_up_to(drawn, @bytes, header, scene, 0, y)
+    invariant is_same_file(input, old input)
+    invariant every bytes: List<u8> {
+      header = pbm.blanks_end(bytes, from)
+      if has_bytes(old input, bytes) {
+        has_reached(bytes, header, scene, 0, y, input.position())
+          and is_read_up_to(drawn, bytes, header, scene, 0, y)
+      }
+    }
 
     for x in 0..scene.width by 64 {
       // The reader is just past the bytes of the pixels that have been stored.
-      invariant has_reached(@bytes, header, scene, min(x, scene.width), y, @at)
-      invariant is_read_up_to(drawn, @bytes, header, scene, x, y)
+      invariant is_same_file(input, old input)
+      invariant every bytes: List<u8> {
+        header = pbm.blanks_end(bytes, from)
+        if has_bytes(old input, bytes) {
+          has_reached(bytes, header, scene, min(x, scene.width), y, input.position())
+            and is_read_up_to(drawn, bytes, header, scene, x, y)
+        }
+      }
 
       count = min(scene.width - x, 64)
-      proof reads_a_word(@bytes, header, scene, x, y, count, @at)
-      drawn.store(x, y, if is_raw { @raw_pixels(count) } else { @plain_pixels(count) })
+      prove every bytes: List<u8> {
+        header = pbm.blanks_end(bytes, from)
+        if has_reached(bytes, header, scene, x, y, input.position()) {
+          is_next_word(bytes, header, scene, x, y, count, input.position())
+        }
+      } by {
+        reads_a_word(bytes, pbm.blanks_end(bytes, from), scene, x, y, count, input.position())
+      }
+
+      bits = if is_raw { raw_pixels(edit input, count) } else { plain_pixels(edit input, count) }
+      drawn.store(x, y, bits)
     }
   }
 
@@ -119,106 +176,161 @@ fn Reader.picture(edit self, scene: Scene) -> Picture fails Problem {
 }
 
 // Reads up to a picture's pixels, and returns whether they're raw.
-fn Reader.header(edit self, scene: Scene) -> Bool fails Problem {
-  spec header = pbm.blanks_end(old @bytes, old @at)
-  claim @bytes == old @bytes
-  claim succeeds == pbm.has_header(@bytes, header, scene)
-  claim if succeeds {
-    result == pbm.is_raw(@bytes, header) and @at == pbm.pixels_start(@bytes, header)
+fn read_header(edit input: io.Reader, scene: Scene) -> Bool fails Problem | io.Error {
+  claim is_same_file(input, old input)
+  claim every bytes: List<u8> {
+    header = pbm.blanks_end(bytes, (old input).position())
+    if has_bytes(old input, bytes) and not fails io.Error(_) {
+      succeeds == pbm.has_header(bytes, header, scene)
+        and if succeeds {
+          result == pbm.is_raw(bytes, header)
+            and input.position() == pbm.pixels_start(bytes, header)
+        }
+    }
   }
 
-  @skip_blanks()
-  if @at == @bytes.size { fail :missing }
-  ['P', kind] = @bytes.slice(@at, @at + 2) else fail :bad_header
-  if kind is not '1' | '4' { fail :bad_header }
-  @at += 2
-  width = @number()
-  height = @number()
-  if width != scene.width or height != scene.height { fail :wrong_size(width, height) }
+  if skip_blanks(edit input) is none { fail Problem.missing }
+  if input.fill(2) < 2 { fail Problem.bad_header }
+  (letter, kind) = (input.buffered()[0], input.buffered()[1])
+  if letter != 'P' or kind is not '1' | '4' { fail Problem.bad_header }
+  input.skip(2)
+  width = read_number(edit input)
+  height = read_number(edit input)
+  if width != scene.width or height != scene.height { fail Problem.wrong_size(width, height) }
 
   if kind == '4' {
-    separator = @bytes.get(@at) else fail :cut_short
-    if not spaces.has(separator) { fail :bad_header }
-    @at += 1
+    separator = peek(edit input) else fail Problem.cut_short
+    if not spaces.has(separator) { fail Problem.bad_header }
+    input.skip(1)
   }
 
   kind == '4'
 }
 
-// Skips white space and comments.
-fn Reader.skip_blanks(edit self) {
-  claim @bytes == old @bytes and @at == pbm.blanks_end(@bytes, old @at)
+// Skips white space and comments, and returns the byte that comes next.
+fn skip_blanks(edit input: io.Reader) -> u8? fails io.Error {
+  spec from = (old input).position()
+  claim is_same_file(input, old input)
+  claim every bytes: List<u8> {
+    if has_bytes(old input, bytes) and succeeds {
+      input.position() == pbm.blanks_end(bytes, from) and result == bytes.get(input.position())
+    }
+  }
 
-  proof spaces_are_blanks(@bytes, @at)
-  @at = @bytes.skip(@at, spaces)
-  while @bytes.get(@at) == '#' {
-    invariant pbm.blanks_end(@bytes, @at) == pbm.blanks_end(@bytes, old @at)
-    invariant @at == @bytes.size or not spaces.has(@bytes[@at])
+  loop {
+    invariant is_same_file(input, old input)
+    invariant every bytes: List<u8> {
+      if has_bytes(old input, bytes) {
+        pbm.blanks_end(bytes, input.position()) == pbm.blanks_end(bytes, from)
+      }
+    }
 
-    @skip_comment()
-    @at = @bytes.skip(@at, spaces)
+    byte = try peek(edit input)
+    if byte == '#' {
+      skip_comment(edit input)
+    } else if spaces.has(byte) {
+      input.skip(1)
+    } else {
+      return byte
+    }
   }
 }
 
 // A comment runs from # to the end of its line.
-fn Reader.skip_comment(edit self) {
-  claim @bytes == old @bytes and @at == pbm.line_end(@bytes, old @at)
+fn skip_comment(edit input: io.Reader) fails io.Error {
+  spec from = (old input).position()
+  claim is_same_file(input, old input)
+  claim every bytes: List<u8> {
+    if has_bytes(old input, bytes) and succeeds { input.position() == pbm.line_end(bytes, from) }
+  }
 
-  while @bytes.get(@at) is some(byte) and byte is not '\r' | '\n' {
-    invariant @bytes == old @bytes and pbm.line_end(@bytes, @at) == pbm.line_end(@bytes, old @at)
+  while peek(edit input) is some(byte) and byte is not '\r' | '\n' {
+    invariant is_same_file(input, old input)
+    invariant every bytes: List<u8> {
+      if has_bytes(old input, bytes) {
+        pbm.line_end(bytes, input.position()) == pbm.line_end(bytes, from)
+      }
+    }
 
-    @at += 1
+    input.skip(1)
   }
 }
 
-fn Reader.number(edit self) -> Int fails Problem {
-  spec written = pbm.number_at(old @bytes, old @at)
-  claim @bytes == old @bytes
-  claim if succeeds { written == result and @at == pbm.number_end(@bytes, old @at) }
-  claim if written is some(n) and 0 <= n <= 4096 { succeeds }
+fn read_number(edit input: io.Reader) -> Int fails Problem | io.Error {
+  spec from = (old input).position()
+  claim is_same_file(input, old input)
+  claim every bytes: List<u8> {
+    if has_bytes(old input, bytes) and not fails io.Error(_) {
+      if succeeds {
+        result == pbm.number_at(bytes, from) and input.position() == pbm.number_end(bytes, from)
+      } else {
+        not (1 <= pbm.number_at(bytes, from) <= 4096)
+      }
+    }
+  }
 
-  @skip_blanks()
-  end = @bytes.skip(@at, digits)
-  number = @bytes[@at..end].to_int() else fail :bad_header
-  @at = end
+  if skip_blanks(edit input) is not some('0'..='9') { fail Problem.bad_header }
+
+  var number = 0
+  while peek(edit input) is some(byte) and byte.is_digit() {
+    invariant is_same_file(input, old input) and number >= 0
+    invariant every bytes: List<u8> {
+      if has_bytes(old input, bytes) {
+        pbm.digits_end(bytes, input.position()) == pbm.number_end(bytes, from)
+          and pbm.with_digits(number, bytes, input.position()) == pbm.number_at(bytes, from)
+      }
+    }
+
+    number = number.checked_mul(10)?.checked_add(byte - '0') else fail Problem.bad_header
+    input.skip(1)
+  }
+
   number
 }
 
 type WordPixels = Int where 1 <= it <= 64
 
 // Returns the next pixels of a P1 picture, starting from the highest bit.
-fn Reader.plain_pixels(edit self, count: WordPixels) -> u64 fails Problem {
-  claim @bytes == old @bytes
-  claim succeeds == pbm.has_plain_pixels(@bytes, old @at, count)
-  claim if succeeds {
-    @at == pbm.plain_end(@bytes, old @at, count) and every k in 0..count {
-      word_bit(result, k) == (pbm.plain_digit(@bytes, old @at, k) == '1')
+fn plain_pixels(edit input: io.Reader, count: WordPixels) -> u64 fails Problem | io.Error {
+  spec from = (old input).position()
+  claim is_same_file(input, old input)
+  claim every bytes: List<u8> {
+    if has_bytes(old input, bytes) and not fails io.Error(_) {
+      succeeds == pbm.has_plain_pixels(bytes, from, count)
+        and if succeeds {
+          input.position() == pbm.plain_end(bytes, from, count) and every k in 0..count {
+            word_bit(result, k) == (pbm.plain_digit(bytes, from, k) == '1')
+          }
+        }
     }
   }
 
   var bits = u64(0), found = 0
   while found < count {
-    decreases @bytes.size - @at
-    invariant @bytes == old @bytes and 0 <= found <= count
-    invariant pbm.blanks_end(@bytes, @at)
-      == pbm.blanks_end(@bytes, pbm.plain_end(@bytes, old @at, found))
-    invariant if found == count { @at == pbm.plain_end(@bytes, old @at, count) }
-    invariant pbm.has_plain_pixels(@bytes, old @at, found)
-    invariant every k in 0..found {
-      has_bit(bits, found - 1 - k) == (pbm.plain_digit(@bytes, old @at, k) == '1')
+    invariant is_same_file(input, old input) and 0 <= found <= count
+    invariant every bytes: List<u8> {
+      end = pbm.plain_end(bytes, from, found)
+      if has_bytes(old input, bytes) {
+        pbm.blanks_end(bytes, input.position()) == pbm.blanks_end(bytes, end)
+          and (found < count or input.position() == end)
+          and pbm.has_plain_pixels(bytes, from, found)
+          and every k in 0..found {
+            has_bit(bits, found - 1 - k) == (pbm.plain_digit(bytes, from, k) == '1')
+          }
+      }
     }
 
-    byte = @bytes.get(@at) else fail :cut_short
+    byte = peek(edit input) else fail Problem.cut_short
     if byte | 1 == '1' {
       bits = (bits <<% 1) | u64(byte & 1)
       found += 1
-      @at += 1
+      input.skip(1)
     } else if spaces.has(byte) {
-      @at += 1
+      input.skip(1)
     } else if byte == '#' {
-      @skip_comment()
+      skip_comment(edit input)
     } else {
-      fail if byte == 'P' { :cut_short } else { :bad_pixel }
+      fail if byte == 'P' { Problem.cut_short } else { Problem.bad_pixel }
     }
   }
 
@@ -227,19 +339,34 @@ fn Reader.plain_pixels(edit self, count: WordPixels) -> u64 fails Problem {
 
 // Returns the next pixels of a P4 picture, starting from the highest bit, and any padding after
 // them.
-fn Reader.raw_pixels(edit self, count: WordPixels) -> u64 fails Problem {
-  claim @bytes == old @bytes
-  claim succeeds == (old @at + (count + 7) / 8 <= @bytes.size)
-  claim if succeeds {
-    @at == old @at + (count + 7) / 8
-      and every k in 0..count { word_bit(result, k) == pbm.raw_bit(@bytes, old @at, k) }
+fn raw_pixels(edit input: io.Reader, count: WordPixels) -> u64 fails Problem | io.Error {
+  spec from = (old input).position()
+  claim is_same_file(input, old input)
+  claim every bytes: List<u8> {
+    if has_bytes(old input, bytes) and not fails io.Error(_) {
+      succeeds == (from + (count + 7) / 8 <= bytes.size)
+        and if succeeds {
+          input.position() == from + (count + 7) / 8
+            and every k in 0..count { word_bit(result, k) == pbm.raw_bit(bytes, from, k) }
+        }
+    }
   }
 
   size = count.ceil_div(8)
-  packed = @bytes.slice(@at, @at + size) else fail :cut_short
-  @at += size
+  if input.fill(size) < size { fail Problem.cut_short }
+  word = leading_bytes(input.buffered()[..size])
+  input.skip(size)
+  word
+}
+
+// Returns a word that starts with these bytes.
+fn leading_bytes(packed: [u8]) -> u64 {
+  require packed.size <= 8
+
+  claim every k in 0..8 * packed.size { word_bit(result, k) == pbm.raw_bit(packed, 0, k) }
+
   var word = [u8(0); 8]
-  word[..size].copy_from(packed)
+  word[..packed.size].copy_from(packed)
   word.load_be64(0)
 }
 

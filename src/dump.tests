@@ -1,4 +1,13 @@
+import system { FakeDisk }
 import ./art { from_art }
+
+with Fs, Disk, FileInfo, FileControl = FakeDisk.new()
+
+fn parse_bytes(bytes: [u8], scenes: [Scene]) -> List<Picture> {
+  Fs.files["dump"] = copy bytes
+  var input = io.reader("dump")
+  parse(edit input, scenes)
+}
 
 fn canvases(sizes: [(Int, Int)]) -> List<Scene> {
   sizes.map(((width, height)) => Scene { width, height, shapes: [] })
@@ -6,25 +15,39 @@ fn canvases(sizes: [(Int, Int)]) -> List<Scene> {
 
 test "plain and raw pictures can be mixed, with comments and any spacing" {
   bytes = concat(["# mine\nP1\r\n3 2 # size\n1 0\t1# row\n010P4 2 2\n", [0x80, 0x40], "\n# done"])
-  expect parse(bytes, canvases([(3, 2), (2, 2)])) == [from_art("#.# .#."), from_art("#. .#")]
+  expect parse_bytes(bytes, canvases([(3, 2), (2, 2)])) == [from_art("#.# .#."), from_art("#. .#")]
 }
 
 test "a comment ends at CR too, and a form feed or a vertical tab is white space" {
   text = each("P1\r# mine\r2 1\r10\r", "P1 2 1 1# half\r0", "P1\u{c}2\u{b}1\n1\u{b}0\u{c}")
-  expect parse(text, canvases([(2, 1)])) == [from_art("#.")]
+  expect parse_bytes(text, canvases([(2, 1)])) == [from_art("#.")]
 }
 
 test "raw bytes that look like white space or a comment are pixels" {
-  expect parse("P4 8 2\n\n#", canvases([(8, 2)])) == [from_art("....#.#. ..#...##")]
+  expect parse_bytes("P4 8 2\n\n#", canvases([(8, 2)])) == [from_art("....#.#. ..#...##")]
 }
 
 test "the bits that pad a raw row are ignored" {
   bytes = concat(["P4 67 1\n", [u8(0xFF); 9]])
-  expect parse(bytes, canvases([(67, 1)])) == [from_art("#".repeat(67))]
+  expect parse_bytes(bytes, canvases([(67, 1)])) == [from_art("#".repeat(67))]
+}
+
+test "it makes no difference where one read of the file ends and the next begins" {
+  // The first read is of 4,096 bytes.
+  bytes = concat(["P4 16 1\n", [0xF0, 0x0F], "# next\r\nP1 02 1\n1 0"])
+  padded = concat([" ".repeat(4096 - each(0..=bytes.size)), bytes])
+  expect parse_bytes(padded, canvases([(16, 1), (2, 1)]))
+    == [from_art("####........####"), from_art("#.")]
+}
+
+test "a width that overflows is refused, and one with any number of leading zeros is read" {
+  expect complaint("P1 18446744073709551618 1 10 P1 1 1 1")
+    == "picture 1 doesn't begin with P1 or P4, a width and a height (at byte 22)"
+  expect complaint("P1 {"0".repeat(5000)}2 1 10 P1 1 1 1") == "accepted"
 }
 
 fn complaint(text: Str) -> Text {
-  _ = parse(text, canvases([(2, 1), (1, 1)])) catch damage { return "{damage}" }
+  _ = parse_bytes(text, canvases([(2, 1), (1, 1)])) catch Damage(damage) { return "{damage}" }
   "accepted"
 }
 
@@ -52,5 +75,5 @@ type Width = Int where 1 <= it <= 200
 test "what's written reads back the same" (width: Width, dots: List<u16>) {
   var drawn = Picture(width, 3)
   for dot in dots { drawn.set(Int(dot) / 3 % width, Int(dot) % 3) }
-  expect parse(write(drawn), canvases([(width, 3)])) == [drawn]
+  expect parse_bytes(write(drawn), canvases([(width, 3)])) == [drawn]
 }

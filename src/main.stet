@@ -1,4 +1,4 @@
-// The command line. Only this module reads files or prints.
+// The command line. Only this module opens files or prints.
 import cli
 import io
 import printf
@@ -126,7 +126,7 @@ fn judge(scenes: [Scene], files: [cli.File], permitted: Family) -> u8 {
   claim before io.Reader.fill(_, wanted) { wanted <= 8 }
 
   var dumps = List<List<Picture>>()
-  entries = files.map(file => read_entry(file, scenes, edit dumps))
+  entries = files.map(file => read_entry(file, scenes, edit dumps) catch e { :unreadable(e) })
   scores = scoring.score_all(scenes, dumps)
 
   var code: u8 = 0
@@ -158,18 +158,23 @@ fn judge(scenes: [Scene], files: [cli.File], permitted: Family) -> u8 {
   code
 }
 
-// An entrant's program may print without end. Reading all of that would use up the memory, and
-// nobody would get a report. This leaves far more room than any spacing or comments need.
+// An entrant's program may print without end, and then nobody would get a report. This leaves far
+// more room than any spacing or comments need.
 fn max_dump_bytes(scenes: [Scene]) -> Size {
   (256 << 20) + 16 * scenes.sum(each => each.width * each.height)
 }
 
 fn read_entry(file: cli.File, scenes: [Scene], edit dumps: List<List<Picture>>) -> Entry {
-  bytes = io.reader(file.path()).read_all(max_dump_bytes(scenes)) catch error {
-    return if error.reason is :too_large { :too_large } else { :unreadable(error) }
+  limit = max_dump_bytes(scenes)
+  var input = io.open(file.path()).into_reader(max_bytes: limit + 1)
+  pictures = dump.parse(edit input, scenes) catch dump.Damage(damage) {
+    // The rest is only counted, to tell a runaway from a dump that's merely damaged.
+    while input.fill(1) > 0 { input.skip(input.buffered().size) }
+    return if input.position() > limit { :too_large } else { :damaged(damage) }
   }
 
-  dumps.push(dump.parse(bytes, scenes) catch damage { return :damaged(damage) })
+  if input.position() > limit { return :too_large }
+  dumps.push(pictures)
   :scored(dumps.size - 1)
 }
 

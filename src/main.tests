@@ -163,6 +163,15 @@ test "a damaged or missing dump changes nobody else's report" with scenarios {
   })
 }
 
+test "a dump that opens but can't be read gets no verdict, and the others do" with scenarios {
+  with_tool(() => {
+    write_file("ann", top_left_dump)
+    ann = run_command("judge scenes ann").stdout
+    expect run_command("judge scenes . ann")
+      == CommandResult { ..refusal("\".\": it's a folder"), stdout: ann }
+  })
+}
+
 test "a dump's name can't forge a line that says PASS" with scenarios {
   with_tool(() => {
     write_file("eve: PASS\nnobody", "")

@@ -32,7 +32,7 @@ pub spec fn blanks_end(bytes: [u8], at: Int) -> Int {
   }
 }
 
-spec fn digits_end(bytes: [u8], at: Int) -> Int {
+pub spec fn digits_end(bytes: [u8], at: Int) -> Int {
   decreases bytes.size - at
   claim at <= result <= max(at, bytes.size)
 
@@ -42,11 +42,17 @@ spec fn digits_end(bytes: [u8], at: Int) -> Int {
 // Where the next number after `at` ends.
 pub spec fn number_end(bytes: [u8], at: Int) -> Int { digits_end(bytes, blanks_end(bytes, at)) }
 
-// The value of the next number after `at`.
-pub spec fn number_at(bytes: [u8], at: Int) -> Int? {
-  (start, end) = (blanks_end(bytes, at), number_end(bytes, at))
-  if 0 <= start and end <= bytes.size { parsed_int(bytes[start..end]) } else { none }
+// What a number becomes when the digits from `at` on are written after it.
+pub spec fn with_digits(number: Int, bytes: [u8], at: Int) -> Int {
+  decreases bytes.size - at
+  claim if number >= 0 { result >= number }
+
+  byte = byte_at(bytes, at)
+  if '0' <= byte <= '9' { with_digits(10 * number + byte - '0', bytes, at + 1) } else { number }
 }
+
+// The value of the next number after `at`. If there's none, it's 0, which is no scene's side.
+pub spec fn number_at(bytes: [u8], at: Int) -> Int { with_digits(0, bytes, blanks_end(bytes, at)) }
 
 // In the rest of these, a picture's header starts at `at`, and P4 is the raw form.
 pub spec fn is_raw(bytes: [u8], at: Int) -> Bool { byte_at(bytes, at + 1) == '4' }

@@ -44,3 +44,10 @@ code=0
 expect_line 'runaway: FAIL'
 expect_line "  The dump can't be judged: it has more than 268,435,568 bytes."
 expect_line 'fits: PASS'
+
+# The limit also stops a dump that has no end, and is damaged from its first byte.
+code=0
+"$PROGRAM" judge blank /dev/zero fits > report || code=$?
+[ "$code" = 1 ]
+expect_line "  The dump can't be judged: it has more than 268,435,568 bytes."
+expect_line 'fits: PASS'

@@ -1,15 +1,6 @@
 // Why reading a word of pixels at a time gives what pbm.stet defines.
 part of dump
 
-proof fn spaces_are_blanks(bytes: [u8], at: Int) {
-  require 0 <= at <= bytes.size
-  decreases bytes.size - at
-
-  claim pbm.blanks_end(bytes, bytes.skip(at, spaces)) == pbm.blanks_end(bytes, at)
-
-  if at < bytes.size and spaces.has(bytes[at]) { spaces_are_blanks(bytes, at + 1) }
-}
-
 // Whether the pixels before (x, y) are all there, and end at `at`.
 spec fn has_reached(bytes: [u8], header: Int, scene: Scene, x: Int, y: Int, at: Int) -> Bool {
   start = pbm.pixels_start(bytes, header)
@@ -38,32 +29,48 @@ spec fn is_read_up_to(
   }
 }
 
-// The `count` pixels at `at` are those from (x, y) on, and the picture is only whole if they're
-// there.
-proof fn reads_a_word(bytes: [u8], header: Int, scene: Scene, x: Int, y: Int, count: Int, at: Int) {
-  require 0 <= y < scene.height, x >= 0, x % 64 == 0, count > 0, x + count <= scene.width
-  require has_reached(bytes, header, scene, x, y, at)
-
-  spec is_raw = pbm.is_raw(bytes, header)
-  spec is_there = if is_raw {
+// Whether the `count` pixels at `at` are those from (x, y) on, and the picture is only whole if
+// they're there.
+spec fn is_next_word(
+  bytes: [u8],
+  header: Int,
+  scene: Scene,
+  x: Int,
+  y: Int,
+  count: Int,
+  at: Int,
+) -> Bool {
+  is_raw = pbm.is_raw(bytes, header)
+  is_there = if is_raw {
     at + (count + 7) / 8 <= bytes.size
   } else {
     pbm.has_plain_pixels(bytes, at, count)
   }
 
-  spec end = if is_raw { at + (count + 7) / 8 } else { pbm.plain_end(bytes, at, count) }
-  claim if pbm.has_picture(bytes, header, scene) { is_there }
-  claim if is_there { has_reached(bytes, header, scene, x + count, y, end) }
-  claim every column in x..x + count {
-    pbm.is_drawn(bytes, header, scene, column, y)
-      == if is_raw {
-        pbm.raw_bit(bytes, at, column - x)
-      } else {
-        pbm.plain_digit(bytes, at, column - x) == '1'
-      }
+  end = if is_raw { at + (count + 7) / 8 } else { pbm.plain_end(bytes, at, count) }
+  (if is_there {
+    has_reached(bytes, header, scene, x + count, y, end)
+  } else {
+    not pbm.has_picture(bytes, header, scene)
+  })
+    and every column in x..x + count {
+      pbm.is_drawn(bytes, header, scene, column, y)
+        == if is_raw {
+          pbm.raw_bit(bytes, at, column - x)
+        } else {
+          pbm.plain_digit(bytes, at, column - x) == '1'
+        }
+    }
+}
+
+proof fn reads_a_word(bytes: [u8], header: Int, scene: Scene, x: Int, y: Int, count: Int, at: Int) {
+  require 0 <= y < scene.height, x >= 0, x % 64 == 0, count > 0, x + count <= scene.width
+
+  claim if has_reached(bytes, header, scene, x, y, at) {
+    is_next_word(bytes, header, scene, x, y, count, at)
   }
 
-  if not is_raw {
+  if not pbm.is_raw(bytes, header) {
     plain_pixels_join(bytes, pbm.pixels_start(bytes, header), y * scene.width + x, count)
   }
 }
