@@ -32,6 +32,13 @@ def check_runaway(start, repeated):
     assert peak <= right_peak + 16 * MIB, f"a right dump takes {right_peak // MIB} MiB"
 
 
+def check_entrants(count):
+    reports, peak = judge(["right"] * count)
+    print(f"{count} entrants: {peak // MIB} MiB")
+    assert reports == right_report * count
+    assert peak <= right_peak + 320 * MIB, f"one entrant takes {right_peak // MIB} MiB"
+
+
 with tempfile.TemporaryDirectory() as folder:
     os.chdir(folder)
     with open("scenes", "w") as file:
@@ -40,6 +47,9 @@ with tempfile.TemporaryDirectory() as folder:
         file.write(PICTURE * SCENES)
     right_report, right_peak = judge(["right"])
     assert right_report.startswith("right: PASS\n"), right_report
+
+    for count in [200, 1000]:
+        check_entrants(count)
 
     for start in [b"", b"#", b"P1 ", b"P1 1024 1024 0", PICTURE * SCENES]:
         for repeated in ["0", "\n", "x"]:
