@@ -64,9 +64,20 @@ pub spec fn are_scores(scores: [Score], scenes: [Scene], pictures: [Picture]) ->
   }
 }
 
+// How many bytes the rows of one dump's pictures take.
+spec fn packed_bytes(scenes: [Scene]) -> Int {
+  scenes.sum(scene => 8 * ((scene.width + 63) / 64) * scene.height)
+}
+
+// Whether this many dumps can be held at once. One always can, since it has to be.
+pub spec fn can_hold(count: Int, scenes: [Scene]) -> Bool {
+  count <= 1 or count * packed_bytes(scenes) <= 256 << 20
+}
+
 // Returns a score for every convention, for each dump. A dump has a picture for each scene.
 pub fn score_all(scenes: [Scene], dumps: [List<Picture>]) -> List<List<Score>> {
   proved require every pictures in dumps { fits(pictures, scenes) }
+  proved require can_hold(dumps.size, scenes)
 
   // Each entrant's scores depend on nothing but the scenes and that entrant's own pictures.
   claim result.size == dumps.size
