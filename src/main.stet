@@ -125,6 +125,25 @@ fn judge(scenes: [Scene], files: [cli.File], permitted: Family) -> u8 {
   claim never uses files except [io.open, io.File.into_reader, io.Reader.fill]
   claim before io.Reader.fill(_, wanted) { wanted <= 8 }
 
+  batch_size = scoring.batch_size(scenes)
+  var code: u8 = 0, done = 0
+  while done < files.size {
+    invariant 0 <= done <= files.size and if code == 0 { have_all_passed(done) }
+
+    batch = files[done..].first_items(batch_size)
+    code = max(code, judge_batch(scenes, batch, permitted))
+    done += batch.size
+  }
+
+  code
+}
+
+// Does the same for as many dumps as can be held at once.
+fn judge_batch(scenes: [Scene], files: [cli.File], permitted: Family) -> u8 {
+  proved require scoring.can_hold(files.size, scenes)
+
+  claim if result == 0 { have_all_passed(files.size) }
+
   var dumps = List<List<Picture>>()
   entries = files.map(file => read_entry(file, scenes, edit dumps) catch e { :unreadable(e) })
   scores = scoring.score_all(scenes, dumps)

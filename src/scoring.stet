@@ -2,7 +2,7 @@
 //
 // On one grid, triangles depend only on the edge rule, and lines only on the rounding and endpoint
 // rules. So 6 layers of triangles and 28 of lines stand for 168 pictures, and they're drawn once
-// for all the entrants. In most words the layers of one kind agree, and then a count is shared by
+// for many entrants. In most words the layers of one kind agree, and then a count is shared by
 // many conventions.
 part proofs/scoring
 
@@ -72,6 +72,21 @@ spec fn packed_bytes(scenes: [Scene]) -> Int {
 // Whether this many dumps can be held at once. One always can, since it has to be.
 pub spec fn can_hold(count: Int, scenes: [Scene]) -> Bool {
   count <= 1 or count * packed_bytes(scenes) <= 256 << 20
+}
+
+// How many dumps to score together. The more there are, the less often the layers are drawn.
+pub fn batch_size(scenes: [Scene]) -> Size {
+  claim result >= 1 and every count in 0..=result { can_hold(count, scenes) }
+
+  // A dump's tallies and scores take about 48 KiB, and a picture about 64 bytes besides its rows.
+  var bytes = 48 << 10
+  for i, scene in scenes {
+    invariant bytes > packed_bytes(scenes[..i]) >= 0
+
+    bytes += 64 + 8 * scene.width.ceil_div(64) * scene.height
+  }
+
+  max((256 << 20) / bytes, 1)
 }
 
 // Returns a score for every convention, for each dump. A dump has a picture for each scene.

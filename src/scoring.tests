@@ -39,3 +39,11 @@ test "the scores are those of drawing each convention separately" (seed: u64) {
 }
 
 expect score_all(generator.probes, []).is_empty()
+
+test "a batch has over a thousand ordinary dumps, and just one that's too large to share" {
+  expect batch_size(List.filled_by(1000, i => generator.random_scene(1, i, 16))) > 1000
+
+  largest = Scene { width: 4096, height: 4096, shapes: [] }
+  expect batch_size([largest]) == 125
+  expect batch_size(List.filled(each(64, 1000), largest)) == 1
+}

@@ -33,6 +33,21 @@ code=0
 [ "$(grep -c '^good: PASS$' report)" = 250 ]
 [ "$(grep -c '^bad: FAIL$' report)" = 250 ]
 
+# These are too many to hold at once. Each still gets the report that it would alone, in its turn,
+# and the first one's failure still decides the exit code.
+echo 'scene 4096 4096' > wide
+python3 -c '
+start = b"P4 4096 4096\n" + bytes(2**21 - 1)
+for name, end in [("clean", b"\0"), ("stray", b"\1"), ("cut", b"")]: open(name, "wb").write(start + end)'
+for name in clean stray cut; do "$PROGRAM" judge wide $name > $name.report || [ $? = 1 ]; done
+names="stray cut $(yes clean | head -130)"
+code=0
+"$PROGRAM" judge wide $names > report || code=$?
+[ "$code" = 1 ]
+for name in $names; do cat $name.report; done | cmp - report
+expect_line 'clean: PASS'
+expect_line 'stray: FAIL'
+
 # A dump may have 256 MiB, and 16 bytes for each pixel. One byte more fails, and the other entrants
 # are still judged. These end in a comment of zeros, which takes no room on the disk.
 printf 'scene 2 3\nscene 1 1\n' > blank
