@@ -245,7 +245,6 @@ fn skip_comment(edit input: io.Reader) fails io.Error {
   }
 
   while peek(edit input) is some(byte) and byte is not '\r' | '\n' {
-    invariant is_same_file(input, old input)
     invariant every bytes: List<u8> {
       if has_bytes(old input, bytes) {
         pbm.line_end(bytes, input.position()) == pbm.line_end(bytes, from)

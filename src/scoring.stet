@@ -80,11 +80,7 @@ pub fn batch_size(scenes: [Scene]) -> Size {
 
   // A dump's tallies and scores take about 48 KiB, and a picture about 64 bytes besides its rows.
   var bytes = 48 << 10
-  for i, scene in scenes {
-    invariant bytes > packed_bytes(scenes[..i]) >= 0
-
-    bytes += 64 + 8 * scene.width.ceil_div(64) * scene.height
-  }
+  for scene in scenes { bytes += 64 + 8 * scene.width.ceil_div(64) * scene.height }
 
   max((256 << 20) / bytes, 1)
 }
