@@ -63,6 +63,9 @@ spec fn has_bytes(input: io.Reader, bytes: [u8]) -> Bool {
 
 spec fn is_same_file(a: io.Reader, b: io.Reader) -> Bool { a.name == b.name and a.end == b.end }
 
+// Each pass of a loop that reads has to make this smaller, by taking in at least one byte.
+pub spec fn room_left(input: io.Reader) -> Int { Size.largest() - input.position() }
+
 // Reads a dump as it arrives, and keeps nothing but its pictures.
 pub fn parse(edit input: io.Reader, scenes: [Scene]) -> List<Picture> fails Damage | io.Error {
   require scenes.size > 0
@@ -218,6 +221,7 @@ fn skip_blanks(edit input: io.Reader) -> u8? fails io.Error {
   }
 
   loop {
+    decreases room_left(input)
     invariant is_same_file(input, old input)
     invariant every bytes: List<u8> {
       if has_bytes(old input, bytes) {
@@ -240,11 +244,13 @@ fn skip_blanks(edit input: io.Reader) -> u8? fails io.Error {
 fn skip_comment(edit input: io.Reader) fails io.Error {
   spec from = (old input).position()
   claim is_same_file(input, old input)
+  claim if succeeds and (old input).buffered().first() == '#' { input.position() > from }
   claim every bytes: List<u8> {
     if has_bytes(old input, bytes) and succeeds { input.position() == pbm.line_end(bytes, from) }
   }
 
   while peek(edit input) is some(byte) and byte is not '\r' | '\n' {
+    decreases room_left(input)
     invariant every bytes: List<u8> {
       if has_bytes(old input, bytes) {
         pbm.line_end(bytes, input.position()) == pbm.line_end(bytes, from)
@@ -272,6 +278,7 @@ fn read_number(edit input: io.Reader) -> Int fails Problem | io.Error {
 
   var number = 0
   while peek(edit input) is some(byte) and byte.is_digit() {
+    decreases room_left(input)
     invariant is_same_file(input, old input) and number >= 0
     invariant every bytes: List<u8> {
       if has_bytes(old input, bytes) {
@@ -306,6 +313,7 @@ fn plain_pixels(edit input: io.Reader, count: WordPixels) -> u64 fails Problem |
 
   var bits = u64(0), found = 0
   while found < count {
+    decreases room_left(input)
     invariant is_same_file(input, old input) and 0 <= found <= count
     invariant every bytes: List<u8> {
       end = pbm.plain_end(bytes, from, found)

@@ -1,4 +1,9 @@
 // The command line. Only this module opens files or prints.
+
+// This lets off a loop that waits for input, unless it has a `decreases`. So give one to each loop
+// that reads a dump.
+must terminate
+
 import cli
 import io
 import printf
@@ -188,7 +193,12 @@ fn read_entry(file: cli.File, scenes: [Scene], edit dumps: List<List<Picture>>) 
   var input = io.open(file.path()).into_reader(max_bytes: limit + 1)
   pictures = dump.parse(edit input, scenes) catch dump.Damage(damage) {
     // The rest is only counted, to tell a runaway from a dump that's merely damaged.
-    while input.fill(1) > 0 { input.skip(input.buffered().size) }
+    while input.fill(1) > 0 {
+      decreases dump.room_left(input)
+
+      input.skip(input.buffered().size)
+    }
+
     return if input.position() > limit { :too_large } else { :damaged(damage) }
   }
 
