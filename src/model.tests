@@ -3,20 +3,53 @@
 import ./convention { Convention, Edges, Vertices }
 import ./picture { Picture }
 import ./scene { Point, Scene, Shape }
+import ./slip { Slip }
 
 data Spot { x: i128, y: i128 }
 
-pub fn draw(scene: Scene, convention: Convention) -> Picture {
+pub fn draw(scene: Scene, convention: Convention, slip: Slip? = none) -> Picture {
+  shapes = scene.shapes.filter(shape => not is_dropped(shape, scene, slip))
   shift = if convention.centers is :half { 8 } else { 0 }
   var canvas = Picture(scene.width, scene.height)
   for y in 0..scene.height {
     for x in 0..scene.width {
       center = Spot { x: 16 * x + shift, y: 16 * y + shift }
-      if scene.shapes.any(shape => covers(shape, center, convention)) { canvas.set(x, y) }
+      if shapes.any(shape => covers(shape, center, convention)) { canvas.set(x, y) }
     }
   }
 
   canvas
+}
+
+fn is_dropped(shape: Shape, scene: Scene, slip: Slip?) -> Bool {
+  points: List<Point> = match shape {
+    :line(start, end) => [start, end]
+    :triangle(a, b, c) => [a, b, c]
+  }
+
+  // The shoelace sum is positive for a path that goes right and then down, as a clock's hand does.
+  var turn = 0
+  for i, from in points {
+    to = points[(i + 1) % points.size]
+    turn += from.x * to.y - to.x * from.y
+  }
+
+  (across, down) = (points[1].x - points[0].x, points[1].y - points[0].y)
+  match slip {
+    some(:blank) => true
+    some(:no_lines) => points.size == 2
+    some(:no_triangles) => points.size == 3
+    some(:cull_cw) => turn > 0
+    some(:cull_ccw) => turn < 0
+    some(:no_backward) =>
+      points.size == 2 and (if down * down > across * across { down } else { across }) < 0
+    some(:no_clipped) => points.any(
+      point => min(point.x, point.y) < 0
+        or point.x > 16 * scene.width
+        or point.y > 16 * scene.height
+    )
+    else => false
+  }
 }
 
 fn covers(shape: Shape, center: Spot, convention: Convention) -> Bool {

@@ -6,55 +6,69 @@ import ./grid { Grid }
 import ./line
 import ./picture { Picture }
 import ./scene { Scene, Shape }
+import ./slip { Slip, is_left_out }
 import ./triangle
 
-// Whether one of these shapes is a triangle that has pixel (x, y).
-pub spec fn in_triangles(shapes: [Shape], grid: Grid, edges: Edges, x: Int, y: Int) -> Bool {
+// Whether one of these shapes of the scene is a triangle that's drawn, and has pixel (x, y).
+pub spec fn in_triangles(
+  shapes: [Shape],
+  scene: Scene,
+  grid: Grid,
+  edges: Edges,
+  slip: Slip?,
+  x: Int,
+  y: Int,
+) -> Bool {
   any shape in shapes {
     shape is :triangle(a, b, c)
+      and not is_left_out(shape, scene, slip)
       and triangle.covers(grid.place(a), grid.place(b), grid.place(c), edges, x, y)
   }
 }
 
-// Whether one of these shapes is a line that has pixel (x, y).
+// Whether one of these shapes of the scene is a line that's drawn, and has pixel (x, y).
 pub spec fn on_lines(
   shapes: [Shape],
+  scene: Scene,
   grid: Grid,
   rounding: Rounding,
   ends: Ends,
+  slip: Slip?,
   x: Int,
   y: Int,
 ) -> Bool {
   any shape in shapes {
     shape is :line(start, end)
+      and not is_left_out(shape, scene, slip)
       and line.covers(grid.place(start), grid.place(end), rounding, ends, x, y)
   }
 }
 
-pub fn draw(scene: Scene, convention: Convention) -> Picture {
+pub fn draw(scene: Scene, convention: Convention, slip: Slip? = none) -> Picture {
   spec on = Grid { centers: convention.centers, vertices: convention.vertices }
   claim terminates
   claim result.width == scene.width and result.height == scene.height
   claim every y in 0..scene.height {
     every x in 0..scene.width {
       result.has(x, y)
-        == (in_triangles(scene.shapes, on, convention.edges, x, y)
-          or on_lines(scene.shapes, on, convention.rounding, convention.ends, x, y))
+        == (in_triangles(scene.shapes, scene, on, convention.edges, slip, x, y)
+          or on_lines(scene.shapes, scene, on, convention.rounding, convention.ends, slip, x, y))
     }
   }
 
   grid = Grid { centers: convention.centers, vertices: convention.vertices }
   var canvas = Picture(scene.width, scene.height)
-  draw_triangles(edit canvas, scene, grid, convention.edges)
-  draw_lines(edit canvas, scene, grid, convention.rounding, convention.ends)
+  draw_triangles(edit canvas, scene, grid, convention.edges, slip)
+  draw_lines(edit canvas, scene, grid, convention.rounding, convention.ends, slip)
   canvas
 }
 
-pub fn draw_triangles(edit canvas: Picture, scene: Scene, grid: Grid, edges: Edges) {
+pub fn draw_triangles(edit canvas: Picture, scene: Scene, grid: Grid, edges: Edges, slip: Slip?) {
   claim canvas.has_size_of(old canvas)
   claim every y in 0..canvas.height {
     every x in 0..canvas.width {
-      canvas.has(x, y) == ((old canvas).has(x, y) or in_triangles(scene.shapes, grid, edges, x, y))
+      canvas.has(x, y)
+        == ((old canvas).has(x, y) or in_triangles(scene.shapes, scene, grid, edges, slip, x, y))
     }
   }
 
@@ -62,22 +76,31 @@ pub fn draw_triangles(edit canvas: Picture, scene: Scene, grid: Grid, edges: Edg
     invariant every y in 0..canvas.height {
       every x in 0..canvas.width {
         canvas.has(x, y)
-          == ((old canvas).has(x, y) or in_triangles(scene.shapes[..done], grid, edges, x, y))
+          == ((old canvas).has(x, y)
+            or in_triangles(scene.shapes[..done], scene, grid, edges, slip, x, y))
       }
     }
 
-    if shape is :triangle(a, b, c) {
+    if shape is :triangle(a, b, c) and not is_left_out(shape, scene, slip) {
       triangle.draw(edit canvas, grid.place(a), grid.place(b), grid.place(c), edges)
     }
   }
 }
 
-pub fn draw_lines(edit canvas: Picture, scene: Scene, grid: Grid, rounding: Rounding, ends: Ends) {
+pub fn draw_lines(
+  edit canvas: Picture,
+  scene: Scene,
+  grid: Grid,
+  rounding: Rounding,
+  ends: Ends,
+  slip: Slip?,
+) {
   claim canvas.has_size_of(old canvas)
   claim every y in 0..canvas.height {
     every x in 0..canvas.width {
       canvas.has(x, y)
-        == ((old canvas).has(x, y) or on_lines(scene.shapes, grid, rounding, ends, x, y))
+        == ((old canvas).has(x, y)
+          or on_lines(scene.shapes, scene, grid, rounding, ends, slip, x, y))
     }
   }
 
@@ -85,11 +108,12 @@ pub fn draw_lines(edit canvas: Picture, scene: Scene, grid: Grid, rounding: Roun
     invariant every y in 0..canvas.height {
       every x in 0..canvas.width {
         canvas.has(x, y)
-          == ((old canvas).has(x, y) or on_lines(scene.shapes[..done], grid, rounding, ends, x, y))
+          == ((old canvas).has(x, y)
+            or on_lines(scene.shapes[..done], scene, grid, rounding, ends, slip, x, y))
       }
     }
 
-    if shape is :line(start, end) {
+    if shape is :line(start, end) and not is_left_out(shape, scene, slip) {
       line.draw(edit canvas, grid.place(start), grid.place(end), rounding, ends)
     }
   }

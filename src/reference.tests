@@ -4,7 +4,9 @@ import ./convention { Edges, conventions }
 import ./model
 import ./scene { Point, Shape, parse }
 
-fn art_of(text: Str, convention: Convention) -> Text { to_art(draw(parse(text)[0], convention)) }
+fn art_of(text: Str, convention: Convention, slip: Slip? = none) -> Text {
+  to_art(draw(parse(text)[0], convention, slip))
+}
 
 test "each edge rule, on a triangle whose corners are pixel centers" {
   corner = "scene 3 3\ntriangle 0.5 0.5 2.5 0.5 0.5 2.5"
@@ -52,6 +54,35 @@ test "each endpoint rule, on a steep line and on one of no length" {
   expect art_of(lines, Convention { ends: :neither }) == ".. #. .."
 }
 
+fn slipped(slip: Slip, shapes: Str) -> Text { art_of("scene 3 2\n{shapes}", Convention {}, slip) }
+
+test slipped {
+  :blank, "line 0 0.5 3 0.5\ntriangle 0 1 2 1 0 3"        => "... ..."
+  :no_lines, "line 0 0.5 3 0.5\ntriangle 0 1 2 1 0 3"     => "... #.."
+  :no_triangles, "line 0 0.5 3 0.5\ntriangle 0 1 2 1 0 3" => "### ..."
+  :cull_cw, "triangle 0 0 3 0 0 2"                        => "... ..."
+  :cull_cw, "triangle 0 0 0 2 3 0"                        => "##. #.."
+  :cull_ccw, "triangle 0 0 3 0 0 2"                       => "##. #.."
+  :cull_ccw, "triangle 0 0 0 2 3 0"                       => "... ..."
+  :no_backward, "line 3 0.5 0 0.5"                        => "... ..."
+  :no_backward, "line 0.5 2 0.5 0"                        => "... ..."
+  :no_backward, "line 0.75 0 0.25 2"                      => "#.. #.."
+  :no_backward, "line 0.5 1.5 1.5 0.5"                    => ".#. #.."
+  :no_backward, "line 1.5 0.5 0.5 1.5"                    => "... ..."
+  :no_backward, "line 0.5 0.5 0.5 0.5"                    => "#.. ..."
+  :no_clipped, "triangle 0 0 3 0 0 2"                     => "##. #.."
+  :no_clipped, "triangle 0 0 3 0 0 2.0625"                => "... ..."
+  :no_clipped, "line -0.0625 0.5 3 0.5"                   => "... ..."
+}
+
+test "what's left out goes by the coordinates as written, and not as they're rounded" {
+  floored = Convention { centers: :integer, vertices: :floor, edges: :inclusive }
+  flat = "scene 3 2\ntriangle 0 0 1 0.5 2 1"
+  expect art_of(flat, floored, each(Slip.cull_cw, :cull_ccw)) == "##. ..#"
+  expect art_of("scene 1 1\nline 0.75 0 0.25 0", floored, :no_backward) == "."
+  expect art_of("scene 1 1\nline 0 0 1.5 0", floored, :no_clipped) == "."
+}
+
 // Mostly on half pixels near the canvas, so that ties are common, but sometimes as far as can be.
 fn any_coordinate(edit rng: random.Rng, side: Int) -> Int {
   match rng.below(12) {
@@ -90,6 +121,19 @@ test "lines match the plain rasterizer" (seed: u32) {
     scene.shapes.push(:line(ends[0], ends[1]))
     convention = conventions[rng.below(conventions.size)]
     expect to_art(draw(scene, convention)) == to_art(model.draw(scene, convention))
+  }
+}
+
+test "each slip matches the plain rasterizer" (seed: u32) {
+  var rng = random.new(seed)
+  for _ in 0..5 {
+    var scene = any_canvas(edit rng)
+    points = List.filled_by(5, _ => any_point(edit rng, scene))
+    scene.shapes = [:triangle(points[0], points[1], points[2]), :line(points[3], points[4])]
+    convention = conventions[rng.below(conventions.size)]
+    for slip in Slip.all {
+      expect to_art(draw(scene, convention, slip)) == to_art(model.draw(scene, convention, slip))
+    }
   }
 }
 

@@ -166,7 +166,7 @@ fn draw_layers(scene: Scene, grid: Grid) -> Layers {
         is_triangle_layer(layers.triangles[Int(rule)], scene, grid, rule, Int(rule) < done)
       }
 
-      reference.draw_triangles(edit layers.triangles[Int(edges)], scene, grid, edges)
+      reference.draw_triangles(edit layers.triangles[Int(edges)], scene, grid, edges, none)
     }
   }
 
@@ -184,6 +184,7 @@ fn draw_layers(scene: Scene, grid: Grid) -> Layers {
           grid,
           rounding,
           ends,
+          none,
         )
       }
     }

@@ -41,7 +41,8 @@ spec fn is_triangle_layer(
 ) -> Bool {
   layer.width == scene.width and layer.height == scene.height and every y in 0..scene.height {
     every x in 0..scene.width {
-      layer.has(x, y) == (is_drawn and reference.in_triangles(scene.shapes, grid, edges, x, y))
+      layer.has(x, y)
+        == (is_drawn and reference.in_triangles(scene.shapes, scene, grid, edges, none, x, y))
     }
   }
 }
@@ -66,7 +67,8 @@ spec fn is_line_layer(
 ) -> Bool {
   layer.width == scene.width and layer.height == scene.height and every y in 0..scene.height {
     every x in 0..scene.width {
-      layer.has(x, y) == (is_drawn and reference.on_lines(scene.shapes, grid, rounding, ends, x, y))
+      layer.has(x, y)
+        == (is_drawn and reference.on_lines(scene.shapes, scene, grid, rounding, ends, none, x, y))
     }
   }
 }
