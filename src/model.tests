@@ -14,7 +14,11 @@ pub fn draw(scene: Scene, convention: Convention, slip: Slip? = none) -> Picture
   for y in 0..scene.height {
     for x in 0..scene.width {
       center = Spot { x: 16 * x + shift, y: 16 * y + shift }
-      if shapes.any(shape => covers(shape, center, convention)) { canvas.set(x, y) }
+      is_covered = shapes.any(shape => covers(shape, center, convention))
+      if slip is some(:short) and (x + 1 == scene.width or y + 1 == scene.height) { continue }
+      if is_covered != (slip is some(:inverted)) {
+        canvas.set(x, if slip is some(:flipped) { scene.height - 1 - y } else { y })
+      }
     }
   }
 

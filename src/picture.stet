@@ -69,6 +69,15 @@ pub fn Picture.set(edit self, x: Int, y: Int) {
   @words[y * words_for(@width) + x / 64] |= bit_for(x)
 }
 
+// Returns the 64 pixels that start at (x, y).
+pub fn Picture.load(self, x: Int, y: Int) -> u64 {
+  require 0 <= x < @width, x % 64 == 0, 0 <= y < @height
+
+  claim every column in x..min(x + 64, @width) { word_bit(result, column - x) == @has(column, y) }
+
+  @words[y * words_for(@width) + x / 64]
+}
+
 // Replaces the 64 pixels that start at (x, y). Bits that fall past the end of the row are ignored.
 pub fn Picture.store(edit self, x: Int, y: Int, bits: u64) {
   require 0 <= x < @width, x % 64 == 0, 0 <= y < @height

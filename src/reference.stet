@@ -6,7 +6,7 @@ import ./grid { Grid }
 import ./line
 import ./picture { Picture }
 import ./scene { Scene, Shape }
-import ./slip { Slip, is_left_out }
+import ./slip { Slip, is_left_out, is_shown, spoil }
 import ./triangle
 
 // Whether one of these shapes of the scene is a triangle that's drawn, and has pixel (x, y).
@@ -50,9 +50,12 @@ pub fn draw(scene: Scene, convention: Convention, slip: Slip? = none) -> Picture
   claim result.width == scene.width and result.height == scene.height
   claim every y in 0..scene.height {
     every x in 0..scene.width {
-      result.has(x, y)
-        == (in_triangles(scene.shapes, scene, on, convention.edges, slip, x, y)
-          or on_lines(scene.shapes, scene, on, convention.rounding, convention.ends, slip, x, y))
+      result.has(x, y) == is_shown(result, slip, x, y, (column, row) => {
+        in_triangles(scene.shapes, scene, on, convention.edges, slip, column, row)
+          or on_lines(
+            scene.shapes, scene, on, convention.rounding, convention.ends, slip, column, row,
+          )
+      })
     }
   }
 
@@ -60,6 +63,7 @@ pub fn draw(scene: Scene, convention: Convention, slip: Slip? = none) -> Picture
   var canvas = Picture(scene.width, scene.height)
   draw_triangles(edit canvas, scene, grid, convention.edges, slip)
   draw_lines(edit canvas, scene, grid, convention.rounding, convention.ends, slip)
+  spoil(edit canvas, slip)
   canvas
 }
 

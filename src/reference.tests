@@ -57,6 +57,9 @@ test "each endpoint rule, on a steep line and on one of no length" {
 fn slipped(slip: Slip, shapes: Str) -> Text { art_of("scene 3 2\n{shapes}", Convention {}, slip) }
 
 test slipped {
+  :flipped, "triangle 0 0 3 0 0 2"                        => "#.. ##."
+  :inverted, "triangle 0 0 3 0 0 2"                       => "..# .##"
+  :short, "triangle 0 0 9 0 0 9"                          => "##. ..."
   :blank, "line 0 0.5 3 0.5\ntriangle 0 1 2 1 0 3"        => "... ..."
   :no_lines, "line 0 0.5 3 0.5\ntriangle 0 1 2 1 0 3"     => "... #.."
   :no_triangles, "line 0 0.5 3 0.5\ntriangle 0 1 2 1 0 3" => "### ..."
@@ -73,6 +76,12 @@ test slipped {
   :no_clipped, "triangle 0 0 3 0 0 2"                     => "##. #.."
   :no_clipped, "triangle 0 0 3 0 0 2.0625"                => "... ..."
   :no_clipped, "line -0.0625 0.5 3 0.5"                   => "... ..."
+}
+
+test "a slip that changes the whole picture is right wherever a row ends in a word" {
+  scene = parse("scene {each(1, 63, 64, 65, 128, 129)} {each(1, 3)}\ntriangle -1 0 400 0 -1 2.5")[0]
+  slip = each(Slip.flipped, :inverted, :short)
+  expect draw(scene, Convention {}, slip) == model.draw(scene, Convention {}, slip)
 }
 
 test "what's left out goes by the coordinates as written, and not as they're rounded" {

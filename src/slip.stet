@@ -1,10 +1,14 @@
 // Bugs that an entrant can have on top of any convention.
 must not panic
 
+import ./picture { Picture }
 import ./scene { Point, Scene, Shape, subpixels }
 
 pub table Slip | meaning: Str {
+  flipped      | "the rows are in reverse order"
+  inverted     | "0 and 1 are swapped"
   blank        | "nothing is drawn"
+  short        | "the last row and column are blank"
   no_lines     | "lines are left out"
   no_triangles | "triangles are left out"
   cull_cw      | "clockwise triangles are left out"
@@ -45,4 +49,55 @@ fn is_clockwise(a: Point, b: Point, c: Point) -> Bool {
 
 fn is_off(point: Point, scene: Scene) -> Bool {
   not (0 <= point.x <= scene.width * subpixels and 0 <= point.y <= scene.height * subpixels)
+}
+
+// Whether pixel (x, y) is set under a slip, given which pixels the shapes cover.
+pub spec fn is_shown(
+  canvas: Picture,
+  slip: Slip?,
+  x: Int,
+  y: Int,
+  is_covered: fn(Int, Int) -> Bool,
+) -> Bool {
+  match slip {
+    some(:flipped) => is_covered(x, canvas.height - 1 - y)
+    some(:inverted) => not is_covered(x, y)
+    some(:short) => x != canvas.width - 1 and y != canvas.height - 1 and is_covered(x, y)
+    else => is_covered(x, y)
+  }
+}
+
+// Applies a slip that changes the picture after its shapes are drawn. The others leave it alone.
+pub fn spoil(edit canvas: Picture, slip: Slip?) {
+  claim canvas.has_size_of(old canvas)
+  claim every y in 0..canvas.height {
+    every x in 0..canvas.width {
+      canvas.has(x, y)
+        == is_shown(old canvas, slip, x, y, (column, row) => (old canvas).has(column, row))
+    }
+  }
+
+  if slip is not some(:flipped | :inverted | :short) { return }
+
+  var spoiled = Picture(canvas.width, canvas.height)
+  for y in 0..canvas.height {
+    for x in 0..canvas.width by 64 { spoiled.store(x, y, shown_word(canvas, slip, x, y)) }
+  }
+
+  canvas = spoiled
+}
+
+// Returns what the slip makes of the 64 pixels that start at (x, y).
+inline fn shown_word(canvas: Picture, slip: Slip?, x: Int, y: Int) -> u64 {
+  require 0 <= x < canvas.width, x % 64 == 0, 0 <= y < canvas.height
+
+  (last_column, last_row) = (canvas.width - 1, canvas.height - 1)
+  match slip {
+    some(:flipped) => canvas.load(x, last_row - y)
+    some(:inverted) => ~canvas.load(x, y)
+    some(:short) if y == last_row => 0
+    some(:short) if last_column < x + 64 =>
+      canvas.load(x, y) & ~(u64(1) << (63 - (last_column - x)))
+    else => canvas.load(x, y)
+  }
 }
