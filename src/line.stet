@@ -1,5 +1,6 @@
 // Draws lines in exact integers. A line gets one pixel in each column whose center lies between its
-// endpoints, or in each row if it's taller than it's wide.
+// endpoints, or in each row if it's taller than it's wide. With `is_by_columns`, which is a slip, a
+// steep line goes by columns too.
 part proofs/line
 
 import ./convention { Ends, Rounding }
@@ -7,17 +8,23 @@ import ./grid { Vertex }
 import ./picture { Picture, Side }
 import ./scene { max_pixels, subpixels }
 
+// No line moves by more rows than this from one column to the next.
+const max_step = 4 * max_pixels * subpixels
+
 // Whether the line has pixel (x, y). This is the definition that `draw` has to meet.
 pub spec fn covers(
   start: Vertex,
   end: Vertex,
   rounding: Rounding,
   ends: Ends,
+  is_by_columns: Bool,
   x: Int,
   y: Int,
 ) -> Bool {
   if is_shallow(start, end) {
     has_column(start, end, ends, x) and has_row(start, end, rounding, x, y)
+  } else if is_by_columns {
+    start.x != end.x and has_column(start, end, ends, x) and has_row(start, end, rounding, x, y)
   } else {
     (from, to) = (Vertex { x: start.y, y: start.x }, Vertex { x: end.y, y: end.x })
     has_column(from, to, ends, y) and has_row(from, to, rounding, y, x)
@@ -28,14 +35,14 @@ spec fn is_shallow(start: Vertex, end: Vertex) -> Bool {
   (end.y - start.y).abs() <= (end.x - start.x).abs()
 }
 
-// Whether the center of column x is between a shallow line's endpoints, or at one that's included.
+// Whether the center of column x is between a line's endpoints, or at one that's included.
 spec fn has_column(start: Vertex, end: Vertex, ends: Ends, x: Int) -> Bool {
   min(start.x, end.x) <= 16 * x <= max(start.x, end.x)
     and (16 * x != start.x or ends is :both | :start)
     and (16 * x != end.x or ends is :both | :end)
 }
 
-// Whether a shallow line's position in column x is rounded to row y.
+// Whether a line's position in column x is rounded to row y.
 spec fn has_row(start: Vertex, end: Vertex, rounding: Rounding, x: Int, y: Int) -> Bool {
   opaque
 
@@ -59,23 +66,34 @@ spec fn is_rounded_here(gap: Int, half: Int, rounding: Rounding, descent: Int, y
   }
 }
 
-pub fn draw(edit canvas: Picture, start: Vertex, end: Vertex, rounding: Rounding, ends: Ends) {
+pub fn draw(
+  edit canvas: Picture,
+  start: Vertex,
+  end: Vertex,
+  rounding: Rounding,
+  ends: Ends,
+  is_by_columns: Bool,
+) {
   claim never panics
   claim canvas.has_size_of(old canvas)
   claim every y in 0..canvas.height {
     every x in 0..canvas.width {
-      canvas.has(x, y) == ((old canvas).has(x, y) or covers(start, end, rounding, ends, x, y))
+      canvas.has(x, y)
+        == ((old canvas).has(x, y) or covers(start, end, rounding, ends, is_by_columns, x, y))
     }
   }
 
+  is_steep = (end.y - start.y).abs() > (end.x - start.x).abs()
+  if is_steep and is_by_columns and start.x == end.x { return }
+
   (width, height) = (canvas.width, canvas.height)
-  if (end.x - start.x).abs() >= (end.y - start.y).abs() {
+  if is_by_columns or not is_steep {
     walk(start, end, rounding, ends, width, (x, y) => {
       invariant every row in 0..height {
         every column in 0..width {
           canvas.has(column, row)
             == ((old canvas).has(column, row)
-              or column < x and covers(start, end, rounding, ends, column, row))
+              or column < x and covers(start, end, rounding, ends, is_by_columns, column, row))
         }
       }
 
@@ -87,7 +105,7 @@ pub fn draw(edit canvas: Picture, start: Vertex, end: Vertex, rounding: Rounding
         every column in 0..width {
           canvas.has(column, row)
             == ((old canvas).has(column, row)
-              or row < y and covers(start, end, rounding, ends, column, row))
+              or row < y and covers(start, end, rounding, ends, is_by_columns, column, row))
         }
       }
 
@@ -98,7 +116,7 @@ pub fn draw(edit canvas: Picture, start: Vertex, end: Vertex, rounding: Rounding
 
 fn transposed(vertex: Vertex) -> Vertex { Vertex { x: vertex.y, y: vertex.x } }
 
-// Calls `plot` with the pixel in each of a shallow line's columns, from 0 up to `columns`. Its row
+// Calls `plot` with the pixel in each of a line's columns, from 0 up to `columns`. Its row
 // may be off the canvas.
 inline fn walk(
   start: Vertex,
@@ -108,7 +126,7 @@ inline fn walk(
   columns: Side,
   plot: fn(Int, Int),
 ) {
-  proved require is_shallow(start, end)
+  proved require is_shallow(start, end) or start.x != end.x
 
   (left, has_left, right, has_right) = if start.x <= end.x {
     (start, ends.has_start, end, ends.has_end)
@@ -130,14 +148,19 @@ inline fn walk(
     // Stepping never drifts: this is the line's exact position in the column.
     invariant row * whole + past == left.y * run + (column * subpixels - left.x) * rise
     invariant 0 <= past < whole
-    invariant -2 * max_pixels - column <= row <= 2 * max_pixels + column
+    invariant -(column + 1) * max_step <= row <= (column + 1) * max_step
 
     proof rounds_to_the_one_row(start, end, rounding, column, row, past)
     plot(column, round(row, past, whole, rounding, end.y - start.y))
 
-    // The slope is at most 1, so a step crosses at most one center.
+    // A shallow line's step crosses at most one center, so it needs no division.
     past += rise * subpixels
-    carry = Int(past >= whole) - Int(past < 0)
+    carry = if rise.abs() <= run {
+      Int(past >= whole) - Int(past < 0)
+    } else {
+      past.floor_div(whole)
+    }
+
     row += carry
     past -= carry * whole
   }

@@ -9,12 +9,10 @@ data Spot { x: i128, y: i128 }
 
 pub fn draw(scene: Scene, convention: Convention, slip: Slip? = none) -> Picture {
   shapes = scene.shapes.filter(shape => not is_dropped(shape, scene, slip))
-  shift = if convention.centers is :half { 8 } else { 0 }
   var canvas = Picture(scene.width, scene.height)
   for y in 0..scene.height {
     for x in 0..scene.width {
-      center = Spot { x: 16 * x + shift, y: 16 * y + shift }
-      is_covered = shapes.any(shape => covers(shape, center, convention))
+      is_covered = shapes.any(shape => covers(shape, x, y, convention, slip))
       if slip is some(:short) and (x + 1 == scene.width or y + 1 == scene.height) { continue }
       if is_covered != (slip is some(:inverted)) {
         canvas.set(x, if slip is some(:flipped) { scene.height - 1 - y } else { y })
@@ -56,13 +54,23 @@ fn is_dropped(shape: Shape, scene: Scene, slip: Slip?) -> Bool {
   }
 }
 
-fn covers(shape: Shape, center: Spot, convention: Convention) -> Bool {
-  rule = convention.vertices
+fn covers(shape: Shape, x: Int, y: Int, convention: Convention, slip: Slip?) -> Bool {
+  (shift, rule) = if shape is :line(_, _) and slip is some(:line_floor) {
+    (0, Vertices.floor)
+  } else if shape is :line(_, _) and slip is some(:line_nearest) {
+    (0, Vertices.nearest)
+  } else {
+    (if convention.centers is :half { 8 } else { 0 }, convention.vertices)
+  }
+
+  center = Spot { x: 16 * x + shift, y: 16 * y + shift }
   match shape {
     :triangle(a, b, c) => {
       in_triangle(rounded(a, rule), rounded(b, rule), rounded(c, rule), center, convention.edges)
     }
-    :line(start, end) => on_line(rounded(start, rule), rounded(end, rule), center, convention)
+    :line(start, end) => {
+      on_line(rounded(start, rule), rounded(end, rule), center, convention, slip)
+    }
   }
 }
 
@@ -122,10 +130,12 @@ fn owns(from: Spot, to: Spot, third: Spot, center: Spot, rule: Edges) -> Bool {
   (side > 0) == (cross(from, to, third) > 0)
 }
 
-fn on_line(start: Spot, end: Spot, center: Spot, convention: Convention) -> Bool {
+fn on_line(start: Spot, end: Spot, center: Spot, convention: Convention, slip: Slip?) -> Bool {
   (across, down) = (end.x - start.x, end.y - start.y)
-  if down * down > across * across {
-    return on_line(flipped(start), flipped(end), flipped(center), convention)
+  if slip is some(:by_columns) {
+    if across == 0 and down != 0 { return false }
+  } else if down * down > across * across {
+    return on_line(flipped(start), flipped(end), flipped(center), convention, slip)
   }
 
   if center.x < min(start.x, end.x) or center.x > max(start.x, end.x) { return false }

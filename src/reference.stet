@@ -6,7 +6,7 @@ import ./grid { Grid }
 import ./line
 import ./picture { Picture }
 import ./scene { Scene, Shape }
-import ./slip { Slip, is_left_out, is_shown, spoil }
+import ./slip { Slip, is_left_out, is_shown, line_grid, spoil }
 import ./triangle
 
 // Whether one of these shapes of the scene is a triangle that's drawn, and has pixel (x, y).
@@ -37,10 +37,11 @@ pub spec fn on_lines(
   x: Int,
   y: Int,
 ) -> Bool {
+  (on, is_by_columns) = (line_grid(grid, slip), slip is some(:by_columns))
   any shape in shapes {
     shape is :line(start, end)
       and not is_left_out(shape, scene, slip)
-      and line.covers(grid.place(start), grid.place(end), rounding, ends, x, y)
+      and line.covers(on.place(start), on.place(end), rounding, ends, is_by_columns, x, y)
   }
 }
 
@@ -108,6 +109,7 @@ pub fn draw_lines(
     }
   }
 
+  (on, is_by_columns) = (line_grid(grid, slip), slip is some(:by_columns))
   for done, shape in scene.shapes {
     invariant every y in 0..canvas.height {
       every x in 0..canvas.width {
@@ -118,7 +120,7 @@ pub fn draw_lines(
     }
 
     if shape is :line(start, end) and not is_left_out(shape, scene, slip) {
-      line.draw(edit canvas, grid.place(start), grid.place(end), rounding, ends)
+      line.draw(edit canvas, on.place(start), on.place(end), rounding, ends, is_by_columns)
     }
   }
 }

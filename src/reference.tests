@@ -76,6 +76,25 @@ test slipped {
   :no_clipped, "triangle 0 0 3 0 0 2"                     => "##. #.."
   :no_clipped, "triangle 0 0 3 0 0 2.0625"                => "... ..."
   :no_clipped, "line -0.0625 0.5 3 0.5"                   => "... ..."
+  :by_columns, "line 0.5 0 1.5 4"                         => "#.. ..."
+  :by_columns, "line 0.5 0.5 0.5 1.5"                     => "... ..."
+  :by_columns, "line 1.5 1.5 1.5 1.5"                     => "... .#."
+  :line_floor, "line 0.75 0.75 1.75 0.75"                 => "##. ..."
+  :line_nearest, "line 0.75 0.75 1.75 0.75"               => "... .##"
+  :line_nearest, "triangle 0 0 3 0 0 2"                   => "##. #.."
+}
+
+test "by columns, a line is upright or of no length after its vertices are rounded" {
+  floored = Convention { centers: :integer, vertices: :floor }
+  expect art_of("scene 1 2\nline 0 0 0.75 1", floored, :by_columns) == ". ."
+  expect art_of("scene 1 2\nline 0 0 0 0.75", floored, :by_columns) == "# ."
+}
+
+test "the steepest lines match the plain rasterizer by columns" {
+  scene = parse("scene 3 3\nline 1.4375 -1000000 1.5625 1000000\nline 2 1000000 0 -999998")[0]
+  for convention in conventions {
+    expect draw(scene, convention, :by_columns) == model.draw(scene, convention, :by_columns)
+  }
 }
 
 test "a slip that changes the whole picture is right wherever a row ends in a word" {

@@ -1,6 +1,7 @@
 // Bugs that an entrant can have on top of any convention.
 must not panic
 
+import ./grid { Grid }
 import ./picture { Picture }
 import ./scene { Point, Scene, Shape, subpixels }
 
@@ -15,6 +16,9 @@ pub table Slip | meaning: Str {
   cull_ccw     | "counterclockwise triangles are left out"
   no_backward  | "lines that run left, or up if steep, are left out"
   no_clipped   | "shapes with a vertex off the canvas are left out"
+  by_columns   | "steep lines are drawn by columns too"
+  line_floor   | "a line's endpoints are rounded down to pixels"
+  line_nearest | "a line's endpoints are rounded to the nearest pixels"
 }
 
 // This goes by the coordinates as they're written, before any rounding.
@@ -49,6 +53,15 @@ fn is_clockwise(a: Point, b: Point, c: Point) -> Bool {
 
 fn is_off(point: Point, scene: Scene) -> Bool {
   not (0 <= point.x <= scene.width * subpixels and 0 <= point.y <= scene.height * subpixels)
+}
+
+// Returns the grid that lines are placed on. Triangles always take the convention's.
+pub fn line_grid(grid: Grid, slip: Slip?) -> Grid {
+  match slip {
+    some(:line_floor) => Grid { centers: :integer, vertices: :floor }
+    some(:line_nearest) => Grid { centers: :integer, vertices: :nearest }
+    else => grid
+  }
 }
 
 // Whether pixel (x, y) is set under a slip, given which pixels the shapes cover.

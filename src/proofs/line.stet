@@ -16,7 +16,7 @@ proof fn rounds_to_the_one_row(
   spec whole = run * 16
   spec descent = end.y - start.y
 
-  require 0 <= past < whole, row.abs() <= 3 * max_pixels
+  require 0 <= past < whole, row.abs() <= 4096 * max_step
   require row * whole + past == left.y * run + (x * 16 - left.x) * (right.y - left.y)
 
   claim every y: Int {
