@@ -17,6 +17,7 @@ import ./reference
 import ./report
 import ./scene { Scene }
 import ./scoring
+import ./slip { Slip }
 import ./verdict
 
 // Judges pictures of lines and triangles against a family of exact reference rasterizers.
@@ -33,7 +34,7 @@ data SceneOptions {
 }
 
 data DrawOptions {
-  convention: Text?,  // such as "centers=integer ends=start"; other axes take their first choice
+  convention: Text?,  // such as "ends=start slip=flipped"; other axes take their first choice
 }
 
 data JudgeOptions {
@@ -71,10 +72,10 @@ fn run(command: Command) -> u8 {
   match command {
     :scenes(options) => print_scenes(options)
     :draw(file, options) => {
-      convention = parse_convention(options.convention else "")
+      (convention, slip) = parse_explanation(options.convention else "")
       scenes = read_scenes(file)
       io.with_stdout(
-        add => for each in scenes { add(dump.write(reference.draw(each, convention))) }
+        add => for each in scenes { add(dump.write(reference.draw(each, convention, slip))) }
       )
     }
     :judge(file, dumps, options) => {
@@ -97,6 +98,23 @@ fn print_scenes(options: SceneOptions) {
       add(generator.random_scene(options.seed, i, options.size).text())
     }
   })
+}
+
+fn parse_explanation(text: Str) -> (Convention, Slip?) {
+  convention =
+    parse_convention(text.words().filter(word => not word.starts_with("slip=")).join(" "))
+  match text.words().filter_map(word => word.strip_prefix("slip=")) {
+    [] => (convention, none)
+    [label] => (convention, parse_slip(label))
+    else => fail Trouble { message: "--as: slip is given twice" }
+  }
+}
+
+fn parse_slip(label: Str) -> Slip {
+  Slip.all.first_where(slip => slip.label() == label) else {
+    labels = Slip.all.map(slip => slip.label()).join(", ")
+    fail Trouble { message: "--as: slip can't be '{label}': give just one of {labels}" }
+  }
 }
 
 fn parse_convention(text: Str) -> Convention {
@@ -212,8 +230,15 @@ fn print_rules() {
   for axis in Axis.all {
     Console.print(axis.name)
     for i, choice in axis.choices() {
-      status = if standard.allows(axis, i) { "permitted" } else { "mistake  " }
-      Console.print("  {choice.name.pad_end(12)}  {status}  {choice.meaning}")
+      print_rule(choice.name, standard.allows(axis, i), choice.meaning)
     }
   }
+
+  Console.print("slip")
+  for slip in Slip.all { print_rule(slip.label(), false, slip.meaning) }
+}
+
+fn print_rule(name: Str, is_permitted: Bool, meaning: Str) {
+  status = if is_permitted { "permitted" } else { "mistake  " }
+  Console.print("  {name.pad_end(12)}  {status}  {meaning}")
 }

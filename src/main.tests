@@ -63,6 +63,62 @@ test "rules says which choices are mistakes" with scenarios {
   })
 }
 
+test "rules lists the slips last, as mistakes" with scenarios {
+  ending = """
+      neither       mistake    a line leaves out both of its endpoints
+    slip
+      flipped       mistake    the rows are in reverse order
+      inverted      mistake    0 and 1 are swapped
+      blank         mistake    nothing is drawn
+      short         mistake    the last row and column are blank
+      no-lines      mistake    lines are left out
+      no-triangles  mistake    triangles are left out
+      cull-cw       mistake    clockwise triangles are left out
+      cull-ccw      mistake    counterclockwise triangles are left out
+      no-backward   mistake    lines that run left, or up if steep, are left out
+      no-clipped    mistake    shapes with a vertex off the canvas are left out
+      by-columns    mistake    steep lines are drawn by columns too
+      line-floor    mistake    a line's endpoints are rounded down to pixels
+      line-nearest  mistake    a line's endpoints are rounded to the nearest pixels
+
+    """
+  with_tool(() => { expect run_command("rules").stdout.ends_with(ending) })
+}
+
+test "draw adds a slip to the convention that's named" with scenarios {
+  steep = "scene 3 5\nline 0.5 0.5 2.5 4.5\nscene 2 3\nline 0.5 0.5 0.5 2.5\n"
+    + "scene 2 2\nline 1.5 1.5 1.5 1.5\n"
+  mixed = "scene 5 3\nline 0.25 0.75 3.5 1.5\nscene 3 3\ntriangle 0.5 0.5 2.5 0.5 0.5 2.5\n"
+  with_tool(() => {
+    expect run_command("draw scenes --as 'slip=flipped ends=start'")
+      == CommandResult { stdout: "P1\n3 3\n000\n100\n110\nP1\n3 1\n110\n" }
+    expect run_command("draw - --as slip=by-columns", input: steep) == CommandResult {
+      stdout: "P1\n3 5\n100\n000\n010\n000\n001\nP1\n2 3\n00\n00\n00\nP1\n2 2\n00\n01\n",
+    }
+
+    expect run_command("draw - --as 'rounding=low slip=line-nearest'", input: mixed)
+      == CommandResult { stdout: "P1\n5 3\n00000\n11100\n00011\nP1\n3 3\n110\n100\n000\n" }
+  })
+}
+
+test "draw takes one slip at most, and none can be permitted" with scenarios {
+  labels = "flipped, inverted, blank, short, no-lines, no-triangles, cull-cw, cull-ccw, "
+    + "no-backward, no-clipped, by-columns, line-floor, line-nearest"
+  with_tool(() => {
+    for label in ["", "any", "blank,short", "no_lines"] {
+      expect run_command("draw scenes --as slip={label}")
+        == refusal("--as: slip can't be '{label}': give just one of {labels}")
+    }
+
+    expect run_command("draw scenes --as 'slip=blank slip=short'")
+      == refusal("--as: slip is given twice")
+
+    write_file("ann", top_left_dump)
+    expect run_command("judge scenes ann --permit 'ends=any slip=flipped'")
+      == refusal("--permit: a slip is always a mistake")
+  })
+}
+
 test "a pass lists every convention that fits" with scenarios {
   stdout = """
     ann: PASS

@@ -21,6 +21,9 @@ pub table Slip | meaning: Str {
   line_nearest | "a line's endpoints are rounded to the nearest pixels"
 }
 
+// The name as it's typed and printed.
+pub fn Slip.label(self) -> Text { @name.replace("_", "-") }
+
 // This goes by the coordinates as they're written, before any rounding.
 pub fn is_left_out(shape: Shape, scene: Scene, slip: Slip?) -> Bool {
   some(made) = slip else return false
