@@ -279,6 +279,19 @@ test "a mistake with other errors on top is shown against the mistake" with scen
   })
 }
 
+test "a mistake is only spelled out if it more than halves the wrong pixels" with scenarios {
+  // The permitted conventions get four more pixels wrong than `edges=inclusive` does.
+  scenes = "scene 4 4\ntriangle 0.5 0.5 3.5 0.5 0.5 3.5\nscene 10 1"
+  with_tool(() => {
+    strays = each(3, 4, 5)
+    write_file("fay", "P1 4 4 1111 1110 1100 1000 P1 10 1 {"1".repeat(strays).pad_end(10, '0')}")
+    printed = run_command("judge - fay", input: scenes).stdout
+    expect printed.contains("The closest permitted convention, with {strays + 4} pixels wrong, is:")
+    expect printed.contains(" edges=inclusive rounding=any ends=any (not permitted)\n")
+    expect printed.contains("\n      edges=inclusive: a triangle owns") == (strays == 3)
+  })
+}
+
 // Judges the dumps in one run, and expects the plain judge's reports and exit code.
 fn check_contest(scenes: [Scene], dumps: [List<Picture>], permit: Str) {
   permitted = Family.standard().amended(permit).members()

@@ -8,14 +8,18 @@ import ./picture { Picture }
 import ./scene { Scene }
 
 const not_permitted = " (not permitted)"
+const blamed = " (blamed)"
 
 // Rewrites a real report as this judge would lay it out: each list of ties is spelled out and
-// sorted, without the lines that say what a mistake means.
+// sorted, and a tie is marked in place of the lines that say what its mistakes mean.
 pub fn spelled_out(report: Str) -> List<Text> {
   var lines = List<Text>(), ties = List<Text>()
-  for line in report.lines() {
+  printed = report.lines()
+  for i, line in printed {
     if line.starts_with("    centers=") {
-      mark = if line.ends_with(not_permitted) { not_permitted } else { "" }
+      var mark = ""
+      if line.ends_with(not_permitted) { mark.add(not_permitted) }
+      if printed[i + 1].starts_with("      ") { mark.add(blamed) }
       family = Family.standard().amended(line.trim_suffix(not_permitted))
       for member in family.members() { ties.push("{Family.of(member)}{mark}") }
     } else if ties.is_empty() or not line.starts_with("      ") {
@@ -63,9 +67,11 @@ fn pixels(count: Int) -> Text {
   if count == 1 { "1 pixel" } else { "{count} pixels" }
 }
 
-fn list_ties(tied: [Convention], permitted: [Convention]) -> List<Text> {
-  var lines =
-    tied.map(each => "{Family.of(each)}{if permitted.has(each) { "" } else { not_permitted }}")
+fn list_ties(tied: [Convention], permitted: [Convention], is_blamed: Bool) -> List<Text> {
+  blame = if is_blamed { blamed } else { "" }
+  var lines = tied.map(
+    each => "{Family.of(each)}{if permitted.has(each) { "" } else { not_permitted }}{blame}"
+  )
   lines.sort()
   if tied.size >= 2 { lines.push("({tied.size} combinations fit equally well.)") }
   lines
@@ -90,12 +96,12 @@ pub fn judge(
       "No convention explains every pixel. The best fit, with {pixels(fewest)} wrong, is:"
     }
   )
-  lines += list_ties(best, permitted)
+  lines += list_ties(best, permitted, fewest + fewest < fewest_permitted)
 
   is_mistake = best.all(each => not permitted.has(each))
   if is_mistake {
     lines.push("The closest permitted convention, with {pixels(fewest_permitted)} wrong, is:")
-    lines += list_ties(best_permitted, permitted)
+    lines += list_ties(best_permitted, permitted, false)
   }
 
   if not has_passed {

@@ -15,11 +15,13 @@ pub fn explain(verdict: Verdict, scenes: [Scene], pictures: [Picture], permitted
     "  No convention explains every pixel. The best fit, with {pixels(best.mismatches)} wrong, is:\n"
   }
 
-  text.add(list_fit(best, permitted))
+  text.add(
+    list_fit(best, permitted, is_to_blame: best.is_far_better_than(verdict.closest_permitted))
+  )
   if verdict.closest_permitted.mismatches > best.mismatches {
     wrong = pixels(verdict.closest_permitted.mismatches)
     text.add("  The closest permitted convention, with {wrong} wrong, is:\n")
-    text.add(list_fit(verdict.closest_permitted, permitted))
+    text.add(list_fit(verdict.closest_permitted, permitted, is_to_blame: false))
   }
 
   if verdict.outcome is :failed(shown) {
@@ -31,15 +33,15 @@ pub fn explain(verdict: Verdict, scenes: [Scene], pictures: [Picture], permitted
 
 fn pixels(count: Int) -> Text { count.with_noun("pixel", "pixels") }
 
-// Lists every convention of the fit. If a permitted one is among them, no mistake gets the blame.
-fn list_fit(fit: Fit, permitted: Family) -> Text {
+// Lists every convention of the fit, with the permitted ones first.
+fn list_fit(fit: Fit, permitted: Family, is_to_blame: Bool) -> Text {
   allowed = group(fit.conventions.filter(each => permitted.has(each)))
   mistaken = group(fit.conventions.filter(each => not permitted.has(each)))
   var text = ""
   for family in allowed { text.add("    {family}\n") }
   for family in mistaken {
     text.add("    {family} (not permitted)\n")
-    if allowed.is_empty() {
+    if is_to_blame {
       for axis in Axis.all { text.add(list_mistakes(family, axis, permitted)) }
     }
   }

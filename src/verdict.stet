@@ -17,6 +17,10 @@ const listed_mismatches = 10
 // Conventions that tie, and how many pixels each of them gets wrong.
 pub data Fit { mismatches: Int, conventions: List<Convention> }
 
+// Whether this fit gets fewer than half as many pixels wrong as the other. It takes that to name a
+// slip or to blame a mistake.
+pub fn Fit.is_far_better_than(self, other: Fit) -> Bool { 2 * i128(@mismatches) < other.mismatches }
+
 pub data Disagreement {
   scene: Size,
   convention: Convention,
