@@ -3,7 +3,7 @@
 // On one grid, triangles depend only on the edge rule, and lines only on the rounding and endpoint
 // rules. So 6 layers of triangles and 28 of lines stand for 168 pictures, and they're drawn once
 // for many entrants. In most words the layers of one kind agree, and then a count is shared by
-// many conventions.
+// many conventions. A slip is scored in the same way, with layers of its own.
 part proofs/scoring
 
 import parallel
@@ -13,6 +13,7 @@ import ./grid { Grid }
 import ./picture { Picture, wrong_pixels }
 import ./reference
 import ./scene { Scene }
+import ./slip { Slip, is_left_out, is_shown, spoil }
 
 pub data Score { convention: Convention, mismatches: Int }
 
@@ -26,6 +27,7 @@ spec fn wrong_in_scenes(
   scenes: [Scene],
   pictures: [Picture],
   convention: Convention,
+  slip: Slip?,
   count: Int,
 ) -> Int {
   require count <= scenes.size, count <= pictures.size
@@ -34,13 +36,18 @@ spec fn wrong_in_scenes(
 
   if count <= 0 { return 0 }
   last = count - 1
-  wrong_in_scenes(scenes, pictures, convention, last)
-    + wrong_pixels(reference.draw(scenes[last], convention), pictures[last])
+  wrong_in_scenes(scenes, pictures, convention, slip, last)
+    + wrong_pixels(reference.draw(scenes[last], convention, slip), pictures[last])
 }
 
 // What a score has to be: the wrong pixels of all the scenes, counted one at a time.
-pub spec fn true_score(scenes: [Scene], pictures: [Picture], convention: Convention) -> Int {
-  wrong_in_scenes(scenes, pictures, convention, min(scenes.size, pictures.size))
+pub spec fn true_score(
+  scenes: [Scene],
+  pictures: [Picture],
+  convention: Convention,
+  slip: Slip?,
+) -> Int {
+  wrong_in_scenes(scenes, pictures, convention, slip, min(scenes.size, pictures.size))
 }
 
 pub proof fn zero_means_every_picture_matches(
@@ -50,18 +57,29 @@ pub proof fn zero_means_every_picture_matches(
 ) {
   require fits(pictures, scenes)
 
-  claim (true_score(scenes, pictures, convention) == 0)
+  claim (true_score(scenes, pictures, convention, none) == 0)
     == every i in 0..scenes.size { reference.draw(scenes[i], convention) == pictures[i] }
 
   no_wrong_scenes(scenes, pictures, convention, scenes.size)
 }
 
 // Whether the list has each convention in turn, with its true score.
-pub spec fn are_scores(scores: [Score], scenes: [Scene], pictures: [Picture]) -> Bool {
+pub spec fn are_scores(scores: [Score], scenes: [Scene], pictures: [Picture], slip: Slip?) -> Bool {
   scores.size == conventions.size and every i, score in scores {
     score.convention == conventions[i]
-      and score.mismatches == true_score(scenes, pictures, score.convention)
+      and score.mismatches == true_score(scenes, pictures, score.convention, slip)
   }
+}
+
+// Whether there's a list of true scores for each slip in turn. No slip can do better than a
+// convention that explains every pixel, so then there needn't be any.
+pub spec fn are_slip_scores(by_slip: [List<Score>], scenes: [Scene], pictures: [Picture]) -> Bool {
+  if by_slip.size == 0 {
+    return any convention: Convention { true_score(scenes, pictures, convention, none) == 0 }
+  }
+
+  by_slip.size == Slip.all.size
+    and every slip: Slip { are_scores(by_slip[Int(slip)], scenes, pictures, slip) }
 }
 
 // How many bytes the rows of one dump's pictures take.
@@ -92,14 +110,68 @@ pub fn score_all(scenes: [Scene], dumps: [List<Picture>]) -> List<List<Score>> {
 
   // Each entrant's scores depend on nothing but the scenes and that entrant's own pictures.
   claim result.size == dumps.size
-  claim every entrant in 0..dumps.size { are_scores(result[entrant], scenes, dumps[entrant]) }
+  claim every entrant in 0..dumps.size { are_scores(result[entrant], scenes, dumps[entrant], none) }
+
+  score_under(none, scenes, dumps.map(pictures => pictures[..]))
+}
+
+// A dump's scores for all the slips take about 350 KB, so only this many are worked out together.
+const slip_batch_size = 64
+
+// Returns each slip's scores for the first few dumps, given their scores without one. A dump that a
+// convention explains gets none, and costs next to nothing.
+pub fn score_slips(
+  scenes: [Scene],
+  dumps: [List<Picture>],
+  scores: [List<Score>],
+) -> List<List<List<Score>>> {
+  require scores.size == dumps.size
+  proved require every pictures in dumps { fits(pictures, scenes) }
+  proved require every i in 0..dumps.size { are_scores(scores[i], scenes, dumps[i], none) }
+
+  claim min(dumps.size, 1) <= result.size <= dumps.size
+  claim every i in 0..result.size { are_slip_scores(result[i], scenes, dumps[i]) }
+
+  var unexplained = List<Size>(), count = 0
+  while count < dumps.size and unexplained.size < slip_batch_size {
+    if scores[count].all(score => score.mismatches > 0) { unexplained.push(count) }
+    count += 1
+  }
+
+  if unexplained.is_empty() { return List.filled(count, []) }
+
+  by_slip = Slip.all.map(slip => {
+    if slip is :inverted {
+      unexplained.map(i => invert_scores(scores[i], scenes))
+    } else {
+      score_under(slip, scenes, unexplained.map(i => dumps[i][..]))
+    }
+  })
+
+  List.filled_by(count, i => match unexplained.find(i) {
+    some(at) => by_slip.map(scored => scored[at])
+    none => []
+  })
+}
+
+// Inverting doesn't work a layer at a time. But it gets wrong just the pixels that were right.
+fn invert_scores(scores: [Score], scenes: [Scene]) -> List<Score> {
+  area = scenes.sum(scene => scene.width * scene.height)
+  scores.map(score => Score { ..score, mismatches: area - score.mismatches })
+}
+
+fn score_under(slip: Slip?, scenes: [Scene], dumps: [[Picture]]) -> List<List<Score>> {
+  proved require slip is not some(:inverted) and every pictures in dumps { fits(pictures, scenes) }
+
+  claim result.size == dumps.size
+  claim every entrant in 0..dumps.size { are_scores(result[entrant], scenes, dumps[entrant], slip) }
 
   var grids = List<Grid>()
   for centers in Centers.all {
     for vertices in Vertices.all { grids.push(Grid { centers, vertices }) }
   }
 
-  tallies = parallel.map(grids, grid => tally_grid(grid, scenes, dumps))
+  tallies = parallel.map(grids, grid => tally_grid(grid, slip, scenes, dumps))
   List.filled_by(dumps.size, entrant => conventions.map(convention => {
     grid = Int(convention.centers) * Vertices.all.size + Int(convention.vertices)
     Score { convention, mismatches: tallies[grid][entrant].total(convention) }
@@ -119,17 +191,17 @@ fn Tally.total(self, convention: Convention) -> Int {
   @common + @by_edges[edges] + @by_line[line] + @by_both[edges][line]
 }
 
-fn tally_grid(grid: Grid, scenes: [Scene], dumps: [List<Picture>]) -> List<Tally> {
-  proved require every pictures in dumps { fits(pictures, scenes) }
+fn tally_grid(grid: Grid, slip: Slip?, scenes: [Scene], dumps: [[Picture]]) -> List<Tally> {
+  proved require slip is not some(:inverted) and every pictures in dumps { fits(pictures, scenes) }
 
-  claim are_tallies(result, grid, scenes, dumps, scenes.size)
+  claim are_tallies(result, grid, slip, scenes, dumps, scenes.size)
 
   var tallies = List.filled(dumps.size, Tally {})
   for i, scene in scenes {
-    invariant are_tallies(tallies, grid, scenes, dumps, i)
+    invariant are_tallies(tallies, grid, slip, scenes, dumps, i)
 
     submitted = dumps.map(pictures => pictures[i].words[..])
-    layers = draw_layers(scene, grid)
+    layers = draw_layers(scene, grid, slip)
     prove every entrant in 0..dumps.size {
       every convention: Convention {
         if is_on(convention, grid) {
@@ -138,11 +210,11 @@ fn tally_grid(grid: Grid, scenes: [Scene], dumps: [List<Picture>]) -> List<Tally
             line_rule(convention.rounding, convention.ends),
             submitted[entrant],
             submitted[0].size,
-          ) == wrong_pixels(reference.draw(scene, convention), dumps[entrant][i])
+          ) == wrong_pixels(reference.draw(scene, convention, slip), dumps[entrant][i])
         }
       }
     } by {
-      layers_make_the_picture(layers, scene, grid, convention, dumps[entrant][i])
+      layers_make_the_picture(layers, scene, grid, slip, convention, dumps[entrant][i])
     }
 
     compare(layers, submitted, edit tallies)
@@ -151,41 +223,42 @@ fn tally_grid(grid: Grid, scenes: [Scene], dumps: [List<Picture>]) -> List<Tally
   tallies
 }
 
-// A list is empty if the scene has no shape of its kind.
+// A list is empty if no shape of its kind is drawn.
 data Layers { triangles: List<Picture> = [], lines: List<Picture> = [] }
 
-fn draw_layers(scene: Scene, grid: Grid) -> Layers {
-  claim has_triangle_layers(result.triangles, scene, grid)
-  claim has_line_layers(result.lines, scene, grid)
+fn draw_layers(scene: Scene, grid: Grid, slip: Slip?) -> Layers {
+  proved require slip is not some(:inverted)
+
+  claim has_triangle_layers(result.triangles, scene, grid, slip)
+  claim has_line_layers(result.lines, scene, grid, slip)
 
   var layers = Layers {}
-  if scene.shapes.any(shape => shape is :triangle(_, _, _)) {
+  if scene.shapes.any(
+    shape => shape is :triangle(_, _, _) and not is_left_out(shape, scene, slip)
+  ) {
     layers.triangles = List.filled(edge_rules, Picture(scene.width, scene.height))
     for done, edges in Edges.all {
       invariant every rule: Edges {
-        is_triangle_layer(layers.triangles[Int(rule)], scene, grid, rule, Int(rule) < done)
+        is_triangle_layer(layers.triangles[Int(rule)], scene, grid, slip, rule, Int(rule) < done)
       }
 
-      reference.draw_triangles(edit layers.triangles[Int(edges)], scene, grid, edges, none)
+      edit layer = layers.triangles[Int(edges)]
+      reference.draw_triangles(edit layer, scene, grid, edges, slip)
+      spoil(edit layer, slip)
     }
   }
 
-  if scene.shapes.any(shape => shape is :line(_, _)) {
+  if scene.shapes.any(shape => shape is :line(_, _) and not is_left_out(shape, scene, slip)) {
     layers.lines = List.filled(line_rules, Picture(scene.width, scene.height))
     for done, rounding in Rounding.all {
-      invariant has_first_line_layers(layers.lines, scene, grid, 4 * done)
+      invariant has_first_line_layers(layers.lines, scene, grid, slip, 4 * done)
 
       for ends_done, ends in Ends.all {
-        invariant has_first_line_layers(layers.lines, scene, grid, 4 * done + ends_done)
+        invariant has_first_line_layers(layers.lines, scene, grid, slip, 4 * done + ends_done)
 
-        reference.draw_lines(
-          edit layers.lines[line_rule(rounding, ends)],
-          scene,
-          grid,
-          rounding,
-          ends,
-          none,
-        )
+        edit layer = layers.lines[line_rule(rounding, ends)]
+        reference.draw_lines(edit layer, scene, grid, rounding, ends, slip)
+        spoil(edit layer, slip)
       }
     }
   }

@@ -3,11 +3,11 @@ import ./generator
 import ./picture { count_mismatches }
 
 // Draws every scene under every convention.
-fn plain_scores(scenes: [Scene], pictures: [Picture]) -> List<Score> {
+fn plain_scores(scenes: [Scene], pictures: [Picture], slip: Slip? = none) -> List<Score> {
   conventions.map(convention => {
     var mismatches = 0
     for i, scene in scenes {
-      mismatches += count_mismatches(reference.draw(scene, convention), pictures[i])
+      mismatches += count_mismatches(reference.draw(scene, convention, slip), pictures[i])
     }
 
     Score { convention, mismatches }
@@ -36,6 +36,29 @@ test "the scores are those of drawing each convention separately" (seed: u64) {
   ]
   dumps = [sloppy_dump(edit rng, scenes), sloppy_dump(edit rng, scenes)]
   expect score_all(scenes, dumps) == dumps.map(pictures => plain_scores(scenes, pictures))
+}
+
+test "each slip's scores are those of drawing each convention with it" (seed: u64) {
+  set_time_limit(120s)
+  var rng = random.new(seed)
+  scenes = [
+    generator.random_scene(seed, 7 * rng.below(10) + 6, 5),
+    Scene { ..generator.random_scene(seed, rng.below(10), 100), height: 3 },
+    Scene { width: 1, height: 1, shapes: [] },
+  ]
+  dumps = [sloppy_dump(edit rng, scenes), sloppy_dump(edit rng, scenes)]
+  expect score_slips(scenes, dumps, score_all(scenes, dumps))
+    == dumps.map(pictures => Slip.all.map(slip => plain_scores(scenes, pictures, slip)))
+}
+
+test "slips are scored for 64 dumps at a time, and not for those that a convention explains" {
+  scenes = [Scene { width: 1, height: 1, shapes: [] }]
+  var stray = Picture(1, 1)
+  stray.set(0, 0)
+  dumps: List<List<Picture>> =
+    List.filled_by(200, i => [if i % 2 == 0 { Picture(1, 1) } else { stray }])
+  expect score_slips(scenes, dumps, score_all(scenes, dumps)).map(by_slip => by_slip.size)
+    == List.filled_by(128, i => i % 2 * 13)
 }
 
 expect score_all(generator.probes, []).is_empty()

@@ -41,7 +41,7 @@ pub spec fn matches(convention: Convention, scenes: [Scene], pictures: [Picture]
 
 pub fn decide(scenes: [Scene], pictures: [Picture], scores: [Score], permitted: Family) -> Verdict {
   require pictures.size == scenes.size
-  proved require fits(pictures, scenes) and are_scores(scores, scenes, pictures)
+  proved require fits(pictures, scenes) and are_scores(scores, scenes, pictures, none)
 
   claim never panics
   claim terminates
@@ -109,7 +109,7 @@ pub fn decide(scenes: [Scene], pictures: [Picture], scores: [Score], permitted: 
       each => permitted.has(each),
     )
     prove every each: Convention {
-      matches(each, scenes, pictures) == (true_score(scenes, pictures, each) == 0)
+      matches(each, scenes, pictures) == (true_score(scenes, pictures, each, none) == 0)
     } by {
       scoring.zero_means_every_picture_matches(scenes, pictures, each)
     }
@@ -119,7 +119,7 @@ pub fn decide(scenes: [Scene], pictures: [Picture], scores: [Score], permitted: 
   shown = if 0 < best.mismatches < closest_permitted.mismatches { best } else { closest_permitted }
   convention = shown.conventions[0]
   prove shown.conventions.has(convention)
-  prove true_score(scenes, pictures, convention) == shown.mismatches
+  prove true_score(scenes, pictures, convention, none) == shown.mismatches
   prove permitted.has(convention) or not matches(convention, scenes, pictures)
   outcome: Outcome = match simplest_disagreement(scenes, pictures, convention) {
     some(i) => :failed(compare(i, scenes[i], convention, pictures[i]))
@@ -140,10 +140,10 @@ pub spec fn is_closest(
 ) -> Bool {
   fit.conventions.size > 0
     and fit.conventions == conventions.filter(
-      each => is_candidate(each) and true_score(scenes, pictures, each) == fit.mismatches
+      each => is_candidate(each) and true_score(scenes, pictures, each, none) == fit.mismatches
     )
     and every convention: Convention {
-      score = true_score(scenes, pictures, convention)
+      score = true_score(scenes, pictures, convention, none)
       (not is_candidate(convention) or score >= fit.mismatches)
         and fit.conventions.has(convention)
           == (is_candidate(convention) and score == fit.mismatches)

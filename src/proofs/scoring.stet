@@ -15,8 +15,9 @@ spec fn Tally.count(self, edges: Int, line: Int) -> Int {
 spec fn are_tallies(
   tallies: [Tally],
   grid: Grid,
+  slip: Slip?,
   scenes: [Scene],
-  dumps: [List<Picture>],
+  dumps: [[Picture]],
   count: Int,
 ) -> Bool {
   tallies.size == dumps.size and count <= scenes.size and every entrant, pictures in dumps {
@@ -25,7 +26,7 @@ spec fn are_tallies(
         tallies[entrant].count(
           Int(convention.edges),
           line_rule(convention.rounding, convention.ends),
-        ) == wrong_in_scenes(scenes, pictures, convention, count)
+        ) == wrong_in_scenes(scenes, pictures, convention, slip, count)
       }
     }
   }
@@ -36,24 +37,27 @@ spec fn is_triangle_layer(
   layer: Picture,
   scene: Scene,
   grid: Grid,
+  slip: Slip?,
   edges: Edges,
   is_drawn: Bool,
 ) -> Bool {
   layer.width == scene.width and layer.height == scene.height and every y in 0..scene.height {
     every x in 0..scene.width {
       layer.has(x, y)
-        == (is_drawn and reference.in_triangles(scene.shapes, scene, grid, edges, none, x, y))
+        == (is_drawn and is_shown(layer, slip, x, y, (column, row) => {
+          reference.in_triangles(scene.shapes, scene, grid, edges, slip, column, row)
+        }))
     }
   }
 }
 
-spec fn has_triangle_layers(layers: [Picture], scene: Scene, grid: Grid) -> Bool {
+spec fn has_triangle_layers(layers: [Picture], scene: Scene, grid: Grid, slip: Slip?) -> Bool {
   if layers.size == 0 {
-    return every shape in scene.shapes { shape is :line(_, _) }
+    return every shape in scene.shapes { shape is :line(_, _) or is_left_out(shape, scene, slip) }
   }
 
   layers.size == edge_rules and every edges: Edges {
-    is_triangle_layer(layers[Int(edges)], scene, grid, edges, true)
+    is_triangle_layer(layers[Int(edges)], scene, grid, slip, edges, true)
   }
 }
 
@@ -61,6 +65,7 @@ spec fn is_line_layer(
   layer: Picture,
   scene: Scene,
   grid: Grid,
+  slip: Slip?,
   rounding: Rounding,
   ends: Ends,
   is_drawn: Bool,
@@ -68,18 +73,27 @@ spec fn is_line_layer(
   layer.width == scene.width and layer.height == scene.height and every y in 0..scene.height {
     every x in 0..scene.width {
       layer.has(x, y)
-        == (is_drawn and reference.on_lines(scene.shapes, scene, grid, rounding, ends, none, x, y))
+        == (is_drawn and is_shown(layer, slip, x, y, (column, row) => {
+          reference.on_lines(scene.shapes, scene, grid, rounding, ends, slip, column, row)
+        }))
     }
   }
 }
 
-spec fn has_first_line_layers(layers: [Picture], scene: Scene, grid: Grid, count: Int) -> Bool {
+spec fn has_first_line_layers(
+  layers: [Picture],
+  scene: Scene,
+  grid: Grid,
+  slip: Slip?,
+  count: Int,
+) -> Bool {
   layers.size == line_rules and every rounding: Rounding {
     every ends: Ends {
       is_line_layer(
         layers[line_rule(rounding, ends)],
         scene,
         grid,
+        slip,
         rounding,
         ends,
         line_rule(rounding, ends) < count,
@@ -88,12 +102,14 @@ spec fn has_first_line_layers(layers: [Picture], scene: Scene, grid: Grid, count
   }
 }
 
-spec fn has_line_layers(layers: [Picture], scene: Scene, grid: Grid) -> Bool {
+spec fn has_line_layers(layers: [Picture], scene: Scene, grid: Grid, slip: Slip?) -> Bool {
   if layers.size == 0 {
-    return every shape in scene.shapes { shape is :triangle(_, _, _) }
+    return every shape in scene.shapes {
+      shape is :triangle(_, _, _) or is_left_out(shape, scene, slip)
+    }
   }
 
-  has_first_line_layers(layers, scene, grid, line_rules)
+  has_first_line_layers(layers, scene, grid, slip, line_rules)
 }
 
 // A layer that's missing is blank.
@@ -130,24 +146,26 @@ proof fn layers_make_the_picture(
   layers: Layers,
   scene: Scene,
   grid: Grid,
+  slip: Slip?,
   convention: Convention,
   submitted: Picture,
 ) {
-  require has_triangle_layers(layers.triangles, scene, grid),
-    has_line_layers(layers.lines, scene, grid)
+  require has_triangle_layers(layers.triangles, scene, grid, slip),
+    has_line_layers(layers.lines, scene, grid, slip)
+  require slip is not some(:inverted)
   require is_on(convention, grid), submitted.width == scene.width, submitted.height == scene.height
 
   spec edges = Int(convention.edges)
   spec line = line_rule(convention.rounding, convention.ends)
-  spec whole = reference.draw(scene, convention)
+  spec whole = reference.draw(scene, convention, slip)
   claim layers.wrong_bits(edges, line, submitted.words, submitted.words.size)
     == wrong_pixels(whole, submitted)
 
   blank = Picture(scene.width, scene.height)
   triangles = if layers.triangles.size == 0 { blank } else { layers.triangles[edges] }
   lines = if layers.lines.size == 0 { blank } else { layers.lines[line] }
-  prove is_triangle_layer(triangles, scene, grid, convention.edges, true)
-  prove is_line_layer(lines, scene, grid, convention.rounding, convention.ends, true)
+  prove is_triangle_layer(triangles, scene, grid, slip, convention.edges, true)
+  prove is_line_layer(lines, scene, grid, slip, convention.rounding, convention.ends, true)
   picture.union_of_words(whole, triangles, lines)
   prove every at in 0..whole.words.size {
     whole.words[at] == layer_word(layers.triangles, edges, at) | layer_word(layers.lines, line, at)
@@ -164,7 +182,7 @@ proof fn layers_make_the_picture(
 proof fn no_wrong_scenes(scenes: [Scene], pictures: [Picture], convention: Convention, count: Int) {
   require fits(pictures, scenes), 0 <= count <= scenes.size
 
-  claim (wrong_in_scenes(scenes, pictures, convention, count) == 0)
+  claim (wrong_in_scenes(scenes, pictures, convention, none, count) == 0)
     == every i in 0..count { reference.draw(scenes[i], convention) == pictures[i] }
 
   if count > 0 {

@@ -14,14 +14,14 @@ proof fn lowest_score_is_closest(
 ) {
   spec candidates = scores.filter(score => is_candidate(score.convention))
 
-  require are_scores(scores, scenes, pictures)
+  require are_scores(scores, scenes, pictures, none)
   require is_best_fit(fit, candidates), fit.conventions == tied_at(candidates, fit.mismatches)
 
   claim is_closest(fit, scenes, pictures, is_candidate)
 
   ties_keep_their_order(scores, conventions, scenes, pictures, is_candidate, fit.mismatches)
   prove every convention: Convention {
-    score = true_score(scenes, pictures, convention)
+    score = true_score(scenes, pictures, convention, none)
     (not is_candidate(convention) or score >= fit.mismatches)
       and fit.conventions.has(convention) == (is_candidate(convention) and score == fit.mismatches)
   } by {
@@ -42,12 +42,12 @@ proof fn ties_keep_their_order(
   require scores.size == listed.size,
     every i, score in scores {
       score.convention == listed[i]
-        and score.mismatches == true_score(scenes, pictures, score.convention)
+        and score.mismatches == true_score(scenes, pictures, score.convention, none)
     }
 
   claim tied_at(scores.filter(score => is_candidate(score.convention)), mismatches)
     == listed.filter(
-      each => is_candidate(each) and true_score(scenes, pictures, each) == mismatches
+      each => is_candidate(each) and true_score(scenes, pictures, each, none) == mismatches
     )
 
   if scores.size > 0 {
@@ -69,7 +69,7 @@ proof fn some_score_is_permitted(
   pictures: [Picture],
   permitted: Family,
 ) {
-  require are_scores(scores, scenes, pictures)
+  require are_scores(scores, scenes, pictures, none)
 
   claim any score in scores { permitted.has(score.convention) }
 
