@@ -87,16 +87,21 @@ pub fn Convention.choice(self, axis: Axis) -> Int {
   }
 }
 
+// Returns a position in `conventions`, which has them in the order that `rules` lists the choices.
+pub fn Convention.position(self) -> Int {
+  grid = Int(@centers) * Vertices.all.size + Int(@vertices)
+  ((grid * Edges.all.size + Int(@edges)) * Rounding.all.size + Int(@rounding)) * Ends.all.size
+    + Int(@ends)
+}
+
 pub const conventions: List<Convention> = combine_choices()
 
 // No combination of choices is left out, so a list with a score for each of these has them all.
 pub proof fn is_listed(convention: Convention) {
   claim conventions.has(convention)
+  claim conventions[convention.position()] == convention
 
-  grid = Int(convention.centers) * 5 + Int(convention.vertices)
-  at = ((grid * 6 + Int(convention.edges)) * 7 + Int(convention.rounding)) * 4
-    + Int(convention.ends)
-  prove conventions[at] == convention by {
+  prove conventions[convention.position()] == convention by {
     cases convention.centers,
       convention.vertices,
       convention.edges,

@@ -16,7 +16,7 @@ import ./picture { Picture, Side }
 import ./reference
 import ./report
 import ./scene { Scene }
-import ./scoring
+import ./scoring { Score }
 import ./slip { Slip }
 import ./verdict
 
@@ -137,7 +137,7 @@ type Entry = scored(Size) | damaged(dump.Damage) | too_large | unreadable(io.Err
 // Whether there have been `count` verdicts, and each of them was a pass.
 spec fn have_all_passed(count: Int) -> Bool {
   verdict.decide.calls.size == count
-    and every verdict.decide(_, _, _, _) returned decided { decided.outcome is :passed(_) }
+    and every verdict.decide(_, _, _, _, _) returned decided { decided.outcome is :passed(_) }
 }
 
 // Reports on each dump in turn, and returns the exit code.
@@ -171,14 +171,24 @@ fn judge_batch(scenes: [Scene], files: [cli.File], permitted: Family) -> u8 {
   entries = files.map(file => read_entry(file, scenes, edit dumps) catch e { :unreadable(e) })
   scores = scoring.score_all(scenes, dumps)
 
+  // Slips' scores take more room, so they're only held for a few dumps, from `first` on.
+  var first = 0, slip_scores = List<List<List<Score>>>()
   var code: u8 = 0
   for i, entry in entries {
     invariant if code == 0 { have_all_passed(i) }
+    invariant 0 <= first and first + slip_scores.size <= dumps.size
+    invariant every k in 0..slip_scores.size {
+      scoring.are_slip_scores(slip_scores[k], scenes, dumps[first + k])
+    }
 
     name = printf.replace_control_chars(files[i].text())
     match entry {
       :scored(at) => {
-        decided = verdict.decide(scenes, dumps[at], scores[at], permitted)
+        if not (first <= at < first + slip_scores.size) {
+          (first, slip_scores) = (at, scoring.score_slips(scenes, dumps[at..], scores[at..]))
+        }
+
+        decided = verdict.decide(scenes, dumps[at], scores[at], slip_scores[at - first], permitted)
         has_passed = decided.outcome is :passed(_)
         Console.print("{name}: {if has_passed { "PASS" } else { "FAIL" }}")
         Console.print(report.explain(decided, scenes, dumps[at], permitted))

@@ -195,8 +195,8 @@ test "an option that's given twice is refused, so that neither use is ignored" w
 
 test "pixels that no convention explains are counted, and the first ten are listed" with scenarios {
   with_tool(() => {
-    write_file("cy", "P1 4 3 1111 1111 1111")
-    result = run_command("judge - cy", input: "scene 4 3")
+    write_file("cy", "P1 4 6 1111 1111 1111 0000 0000 0000")
+    result = run_command("judge - cy", input: "scene 4 6")
     expect result.exit_code == 1
     expect result.stdout.starts_with(
       "cy: FAIL\n  No convention explains every pixel. The best fit, with 12 pixels wrong, is:\n"
@@ -265,10 +265,10 @@ test "the picture is cropped around the first mismatch, and not a later one" wit
 
 test "a mistake with other errors on top is shown against the mistake" with scenarios {
   // The closest permitted convention disagrees on the triangle too, which is the simpler scene.
-  scenes = "scene 3 3\ntriangle 0.5 0.5 2.5 0.5 0.5 2.5\nscene 10 1\nline 0 -9 9 -9"
+  scenes = "scene 3 3\ntriangle 0.5 0.5 2.5 0.5 0.5 2.5\nscene 10 2\nline 0 -9 9 -9"
   with_tool(() => {
     strays = each(1, 2, 10)
-    write_file("ed", "P1 3 3 111 110 100 P1 10 1 {"1".repeat(strays).pad_end(10, '0')}")
+    write_file("ed", "P1 3 3 111 110 100 P1 10 2 {"1".repeat(strays).pad_end(20, '0')}")
     printed = run_command("judge - ed", input: scenes).stdout
     expect printed.contains("The best fit, with {strays.with_noun("pixel", "pixels")} wrong, is:")
     expect printed.contains("The closest permitted convention, with {strays + 3} pixels wrong, is:")
@@ -311,9 +311,14 @@ fn check_contest(scenes: [Scene], dumps: [List<Picture>], permit: Str) {
 }
 
 // One of the candidates' pictures, with up to two stray pixels.
-fn any_dump(edit rng: random.Rng, scenes: [Scene], candidates: [Convention]) -> List<Picture> {
+fn any_dump(
+  edit rng: random.Rng,
+  scenes: [Scene],
+  candidates: [Convention],
+  slip: Slip? = none,
+) -> List<Picture> {
   convention = candidates[rng.below(candidates.size)]
-  var pictures = scenes.map(made => reference.draw(made, convention))
+  var pictures = scenes.map(made => reference.draw(made, convention, slip))
   for _ in 0..rng.below(3) {
     edit spoiled = pictures[rng.below(scenes.size)]
     spoiled.set(rng.below(spoiled.width), rng.below(spoiled.height))
@@ -335,7 +340,11 @@ test "a contest's reports are those of a plain judge" (seed: u64) with scenarios
   })
 
   permitted = Family.standard().amended(permit).members()
-  dumps = [any_dump(edit rng, scenes, conventions), any_dump(edit rng, scenes, permitted)]
+  dumps = [
+    any_dump(edit rng, scenes, conventions),
+    any_dump(edit rng, scenes, permitted),
+    any_dump(edit rng, scenes, conventions, rng.choice(Slip.all)),
+  ]
   with_tool(() => check_contest(scenes, dumps, permit))
 }
 

@@ -6,6 +6,7 @@ import ./family { Family }
 import ./model
 import ./picture { Picture }
 import ./scene { Scene }
+import ./slip { Slip }
 
 const not_permitted = " (not permitted)"
 const blamed = " (blamed)"
@@ -18,9 +19,19 @@ pub fn spelled_out(report: Str) -> List<Text> {
   for i, line in printed {
     if line.starts_with("    centers=") {
       var mark = ""
+      (choices, slip) = line.trim_suffix(not_permitted).cut_text(" slip=")
+      if slip is some(label) { mark.add(" slip={label}") }
       if line.ends_with(not_permitted) { mark.add(not_permitted) }
-      if printed[i + 1].starts_with("      ") { mark.add(blamed) }
-      family = Family.standard().amended(line.trim_suffix(not_permitted))
+      for note in printed[i + 1..] {
+        if not note.starts_with("      ") { break }
+        if note.starts_with("      slip=") {
+          mark.add(" ({note.trim()})")
+        } else if not mark.ends_with(blamed) {
+          mark.add(blamed)
+        }
+      }
+
+      family = Family.standard().amended(choices)
       for member in family.members() { ties.push("{Family.of(member)}{mark}") }
     } else if ties.is_empty() or not line.starts_with("      ") {
       lines += ties.sorted()
@@ -46,6 +57,7 @@ fn wrong_pixels(expected: Picture, submitted: Picture) -> List<(Int, Int)> {
 // Returns the fewest pixels that a candidate gets wrong, and the candidates that get that many.
 fn closest(
   candidates: [Convention],
+  slip: Slip?,
   scenes: [Scene],
   pictures: [Picture],
 ) -> (Int, List<Convention>) {
@@ -53,7 +65,7 @@ fn closest(
   for convention in candidates {
     var wrong = 0
     for i, scene in scenes {
-      wrong += wrong_pixels(model.draw(scene, convention), pictures[i]).size
+      wrong += wrong_pixels(model.draw(scene, convention, slip), pictures[i]).size
     }
 
     if wrong < fewest { (fewest, tied) = (wrong, []) }
@@ -77,6 +89,47 @@ fn list_ties(tied: [Convention], permitted: [Convention], is_blamed: Bool) -> Li
   lines
 }
 
+fn heading(fewest: Int, scenes: [Scene]) -> Text {
+  if fewest == 0 {
+    "Every pixel of {scenes.size} scenes is explained by:"
+  } else {
+    "No convention explains every pixel. The best fit, with {pixels(fewest)} wrong, is:"
+  }
+}
+
+fn spelling(slip: Slip) -> Text { "slip={slip.name.split('_').list().join("-")}" }
+
+// `by_slip` has what `closest` returns for each slip.
+fn explain_slips(
+  by_slip: [(Int, List<Convention>)],
+  scenes: [Scene],
+  pictures: [Picture],
+  permitted: [Convention],
+) -> List<Text> {
+  fewest = by_slip.map(((wrong, _)) => wrong).sorted()[0]
+  var lines = List<Text>(), ties = List<(Bool, Int, Int)>()
+  for i, slip in Slip.all {
+    (wrong, tied) = by_slip[i]
+    if wrong > fewest { continue }
+
+    blame = if wrong + wrong < closest(permitted, slip, scenes, pictures).0 { blamed } else { "" }
+    mark = "{spelling(slip)}{not_permitted}{blame} ({spelling(slip)}: {slip.meaning})"
+    for convention in tied {
+      lines.push("{Family.of(convention)} {mark}")
+      ties.push(
+        (not permitted.has(convention), conventions.find(convention) else panic("unlisted"), i)
+      )
+    }
+  }
+
+  lines.sort()
+  lines.insert(0, heading(fewest, scenes))
+  if ties.size >= 2 { lines.push("({ties.size} combinations fit equally well.)") }
+
+  (_, at, slip_at) = ties.sorted()[0]
+  lines + show(conventions[at], if fewest > 0 { Slip.all[slip_at] } else { none }, scenes, pictures)
+}
+
 // Returns whether the entrant passes, and the lines of the report.
 pub fn judge(
   name: Str,
@@ -84,18 +137,17 @@ pub fn judge(
   pictures: [Picture],
   permitted: [Convention],
 ) -> (Bool, List<Text>) {
-  (fewest, best) = closest(conventions, scenes, pictures)
-  (fewest_permitted, best_permitted) = closest(permitted, scenes, pictures)
+  (fewest, best) = closest(conventions, none, scenes, pictures)
+  (fewest_permitted, best_permitted) = closest(permitted, none, scenes, pictures)
   has_passed = fewest_permitted == 0
 
   var lines: List<Text> = ["{name}: {if has_passed { "PASS" } else { "FAIL" }}"]
-  lines.push(
-    if fewest == 0 {
-      "Every pixel of {scenes.size} scenes is explained by:"
-    } else {
-      "No convention explains every pixel. The best fit, with {pixels(fewest)} wrong, is:"
-    }
-  )
+  by_slip = Slip.all.map(slip => closest(conventions, slip, scenes, pictures))
+  if by_slip.any(((wrong, _)) => wrong + wrong < fewest) {
+    return (has_passed, lines + explain_slips(by_slip, scenes, pictures, permitted))
+  }
+
+  lines.push(heading(fewest, scenes))
   lines += list_ties(best, permitted, fewest + fewest < fewest_permitted)
 
   is_mistake = best.all(each => not permitted.has(each))
@@ -107,6 +159,7 @@ pub fn judge(
   if not has_passed {
     lines += show(
       if is_mistake and fewest > 0 { best[0] } else { best_permitted[0] },
+      none,
       scenes,
       pictures,
     )
@@ -115,20 +168,20 @@ pub fn judge(
   (has_passed, lines)
 }
 
-fn show(convention: Convention, scenes: [Scene], pictures: [Picture]) -> List<Text> {
+fn show(convention: Convention, slip: Slip?, scenes: [Scene], pictures: [Picture]) -> List<Text> {
   var disagreeing = List<(Int, Int, Int)>()
   for i, scene in scenes {
-    if model.draw(scene, convention) != pictures[i] {
+    if model.draw(scene, convention, slip) != pictures[i] {
       disagreeing.push((scene.shapes.size, scene.width * scene.height, i))
     }
   }
 
   (_, _, at) = disagreeing.sorted()[0]
-  (expected, submitted) = (model.draw(scenes[at], convention), pictures[at])
+  (expected, submitted) = (model.draw(scenes[at], convention, slip), pictures[at])
   wrong = wrong_pixels(expected, submitted)
 
   var lines: List<Text> = [
-    "Compared with {Family.of(convention)},",
+    "Compared with {Family.of(convention)}{if slip is some(made) { " {spelling(made)}" } else { "" }},",
     "the simplest scene that disagrees is number {at + 1}:",
   ]
   for line in scenes[at].text().lines() { lines.push(line) }

@@ -4,24 +4,14 @@ import ./enlarge
 import ./family { Family, group }
 import ./picture { Picture }
 import ./scene { Scene }
-import ./verdict { Disagreement, Fit, Verdict }
+import ./verdict { Disagreement, Fit, SlipFit, Verdict }
 
 // Returns what follows the line that says PASS or FAIL.
 pub fn explain(verdict: Verdict, scenes: [Scene], pictures: [Picture], permitted: Family) -> Text {
-  best = verdict.best
-  var text = if best.mismatches == 0 {
-    "  Every pixel of {scenes.size.with_noun("scene", "scenes")} is explained by:\n"
+  var text = if verdict.slipped.first() is some(first) {
+    heading(first.best, scenes) + list_slips(verdict.slipped, permitted)
   } else {
-    "  No convention explains every pixel. The best fit, with {pixels(best.mismatches)} wrong, is:\n"
-  }
-
-  text.add(
-    list_fit(best, permitted, is_to_blame: best.is_far_better_than(verdict.closest_permitted))
-  )
-  if verdict.closest_permitted.mismatches > best.mismatches {
-    wrong = pixels(verdict.closest_permitted.mismatches)
-    text.add("  The closest permitted convention, with {wrong} wrong, is:\n")
-    text.add(list_fit(verdict.closest_permitted, permitted, is_to_blame: false))
+    heading(verdict.best, scenes) + list_conventions(verdict, permitted)
   }
 
   if verdict.outcome is :failed(shown) {
@@ -32,6 +22,41 @@ pub fn explain(verdict: Verdict, scenes: [Scene], pictures: [Picture], permitted
 }
 
 fn pixels(count: Int) -> Text { count.with_noun("pixel", "pixels") }
+
+fn heading(best: Fit, scenes: [Scene]) -> Text {
+  if best.mismatches == 0 {
+    "  Every pixel of {scenes.size.with_noun("scene", "scenes")} is explained by:\n"
+  } else {
+    "  No convention explains every pixel. The best fit, with {pixels(best.mismatches)} wrong, is:\n"
+  }
+}
+
+fn list_slips(slipped: [SlipFit], permitted: Family) -> Text {
+  var text = ""
+  for fit in slipped {
+    for family in group(fit.best.conventions) {
+      text.add("    {family} slip={fit.slip.label()} (not permitted)\n")
+      if fit.best.is_far_better_than(fit.closest_permitted) {
+        for axis in Axis.all { text.add(list_mistakes(family, axis, permitted)) }
+      }
+
+      text.add("      slip={fit.slip.label()}: {fit.slip.meaning}\n")
+    }
+  }
+
+  text + count_ties(slipped.sum(fit => fit.best.conventions.size))
+}
+
+fn list_conventions(verdict: Verdict, permitted: Family) -> Text {
+  (best, closest) = (verdict.best, verdict.closest_permitted)
+  var text = list_fit(best, permitted, is_to_blame: best.is_far_better_than(closest))
+  if closest.mismatches > best.mismatches {
+    text.add("  The closest permitted convention, with {pixels(closest.mismatches)} wrong, is:\n")
+    text.add(list_fit(closest, permitted, is_to_blame: false))
+  }
+
+  text
+}
 
 // Lists every convention of the fit, with the permitted ones first.
 fn list_fit(fit: Fit, permitted: Family, is_to_blame: Bool) -> Text {
@@ -46,11 +71,11 @@ fn list_fit(fit: Fit, permitted: Family, is_to_blame: Bool) -> Text {
     }
   }
 
-  if fit.conventions.size > 1 {
-    text.add("    ({fit.conventions.size} combinations fit equally well.)\n")
-  }
+  text + count_ties(fit.conventions.size)
+}
 
-  text
+fn count_ties(count: Int) -> Text {
+  if count > 1 { "    ({count} combinations fit equally well.)\n" } else { "" }
 }
 
 // An axis is only to blame if none of the choices that fit is permitted.
@@ -66,7 +91,8 @@ fn list_mistakes(family: Family, axis: Axis, permitted: Family) -> Text {
 }
 
 fn show_disagreement(shown: Disagreement, scene: Scene, submitted: Picture) -> Text {
-  var text = "\n  Compared with {Family.of(shown.convention)},\n"
+  suffix = if shown.slip is some(slip) { " slip={slip.label()}" } else { "" }
+  var text = "\n  Compared with {Family.of(shown.convention)}{suffix},\n"
   text.add("  the simplest scene that disagrees is number {shown.scene + 1}:\n")
   for line in scene.text().lines() { text.add("    {line}\n") }
 

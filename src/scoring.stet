@@ -54,13 +54,14 @@ pub proof fn zero_means_every_picture_matches(
   scenes: [Scene],
   pictures: [Picture],
   convention: Convention,
+  slip: Slip?,
 ) {
   require fits(pictures, scenes)
 
-  claim (true_score(scenes, pictures, convention, none) == 0)
-    == every i in 0..scenes.size { reference.draw(scenes[i], convention) == pictures[i] }
+  claim (true_score(scenes, pictures, convention, slip) == 0)
+    == every i in 0..scenes.size { reference.draw(scenes[i], convention, slip) == pictures[i] }
 
-  no_wrong_scenes(scenes, pictures, convention, scenes.size)
+  no_wrong_scenes(scenes, pictures, convention, slip, scenes.size)
 }
 
 // Whether the list has each convention in turn, with its true score.

@@ -10,7 +10,8 @@ import ./picture {
 }
 import ./reference
 import ./scene { Scene }
-import ./scoring { Score, are_scores, true_score }
+import ./scoring { Score, are_scores, are_slip_scores, true_score }
+import ./slip { Slip }
 
 const listed_mismatches = 10
 
@@ -21,9 +22,15 @@ pub data Fit { mismatches: Int, conventions: List<Convention> }
 // slip or to blame a mistake.
 pub fn Fit.is_far_better_than(self, other: Fit) -> Bool { 2 * i128(@mismatches) < other.mismatches }
 
+// The best conventions to go with a slip, and the best of the permitted ones.
+pub data SlipFit { slip: Slip, best: Fit, closest_permitted: Fit }
+
+data Tie { convention: Convention, slip: Slip }
+
 pub data Disagreement {
   scene: Size,
   convention: Convention,
+  slip: Slip?,
   expected: Picture,
   count: Int,
   first: List<Mismatch>,
@@ -31,17 +38,25 @@ pub data Disagreement {
 
 pub type Outcome = passed(Convention) | failed(Disagreement)
 
-pub data Verdict { best: Fit, closest_permitted: Fit, outcome: Outcome }
+// `best` and `closest_permitted` have no slip. `slipped` is empty unless it replaces them.
+pub data Verdict { best: Fit, closest_permitted: Fit, slipped: List<SlipFit>, outcome: Outcome }
 
 // Whether a convention's reference pictures are the entrant's, in every scene.
 pub spec fn matches(convention: Convention, scenes: [Scene], pictures: [Picture]) -> Bool {
   pictures.size == scenes.size
-    and every i in 0..scenes.size { reference.draw(scenes[i], convention) == pictures[i] }
+    and every i in 0..scenes.size { reference.draw(scenes[i], convention, none) == pictures[i] }
 }
 
-pub fn decide(scenes: [Scene], pictures: [Picture], scores: [Score], permitted: Family) -> Verdict {
+pub fn decide(
+  scenes: [Scene],
+  pictures: [Picture],
+  scores: [Score],
+  slip_scores: [List<Score>],
+  permitted: Family,
+) -> Verdict {
   require pictures.size == scenes.size
   proved require fits(pictures, scenes) and are_scores(scores, scenes, pictures, none)
+  proved require are_slip_scores(slip_scores, scenes, pictures)
 
   claim never panics
   claim terminates
@@ -58,25 +73,45 @@ pub fn decide(scenes: [Scene], pictures: [Picture], scores: [Score], permitted: 
   }
 
   // Each fit has all the conventions that get the fewest pixels wrong, and no other.
-  claim is_closest(result.best, scenes, pictures, _ => true)
-  claim is_closest(result.closest_permitted, scenes, pictures, each => permitted.has(each))
+  claim is_closest(result.best, scenes, pictures, none, _ => true)
+  claim is_closest(result.closest_permitted, scenes, pictures, none, each => permitted.has(each))
 
-  // A failure is shown against the best fit. If that leaves nothing to show, or a permitted
+  // I'm told of a slip exactly when one gets fewer than half as many pixels wrong as every
+  // convention without. Then all the best are listed, and no others. I'm never told if I pass.
+  claim (result.slipped.size == 0) == every slip: Slip {
+    every convention: Convention {
+      2 * true_score(scenes, pictures, convention, slip) >= result.best.mismatches
+    }
+  }
+
+  claim result.slipped.size == 0 or are_best_slips(result.slipped, scenes, pictures, permitted)
+  claim if result.outcome is :passed(_) { result.slipped.size == 0 }
+
+  // A failure with a slip is shown against the first tie, without its slip if that explains it all.
+  claim if result.outcome is :failed(shown) and result.slipped.size > 0 {
+    any slip: Slip {
+      is_first_tie(shown.convention, slip, result.slipped, permitted)
+        and shown.slip == if result.slipped[0].best.mismatches == 0 { none } else { some(slip) }
+    }
+  }
+
+  // Any other is shown against the best fit. If that leaves nothing to show, or a permitted
   // convention is as good, it's shown against the closest permitted one.
-  claim if result.outcome is :failed(shown) {
-    shown.convention
-      == if result.best.mismatches == 0
-          or result.best.conventions.any(each => permitted.has(each)) {
-            result.closest_permitted.conventions[0]
-          } else {
-            result.best.conventions[0]
-          }
+  claim if result.outcome is :failed(shown) and result.slipped.size == 0 {
+    shown.slip is none
+      and shown.convention
+        == if result.best.mismatches == 0
+            or result.best.conventions.any(each => permitted.has(each)) {
+              result.closest_permitted.conventions[0]
+            } else {
+              result.best.conventions[0]
+            }
   }
 
   // The scene really disagrees, and its count and its first ten mismatches are right.
   claim if result.outcome is :failed(shown) {
     shown.scene < scenes.size
-      and shown.expected == reference.draw(scenes[shown.scene], shown.convention)
+      and shown.expected == reference.draw(scenes[shown.scene], shown.convention, shown.slip)
       and shown.expected != pictures[shown.scene]
       and every mismatch in shown.first { is_real(mismatch, shown.expected, pictures[shown.scene]) }
   }
@@ -91,43 +126,172 @@ pub fn decide(scenes: [Scene], pictures: [Picture], scores: [Score], permitted: 
   claim if result.outcome is :failed(shown) {
     every i in 0..scenes.size {
       if is_preferred(scenes, i, shown.scene) {
-        reference.draw(scenes[i], shown.convention) == pictures[i]
+        reference.draw(scenes[i], shown.convention, shown.slip) == pictures[i]
       }
     }
   }
 
-  proof some_score_is_permitted(scores, scenes, pictures, permitted)
+  (best, closest_permitted) = closest_fits(scenes, pictures, none, scores, permitted)
+  slipped = best_slips(scenes, pictures, slip_scores, best, permitted)
+  prove every each: Convention {
+    matches(each, scenes, pictures) == (true_score(scenes, pictures, each, none) == 0)
+  } by {
+    scoring.zero_means_every_picture_matches(scenes, pictures, each, none)
+  }
+
+  // If a slip explains every pixel, what's left to show is the slip itself. If a mistake does, it's
+  // how that differs from what's permitted.
+  (convention, slip): (Convention, Slip?) = if slipped.size > 0 {
+    tie = first_tie(slipped, permitted)
+    (tie.convention, if slipped[0].best.mismatches == 0 { none } else { tie.slip })
+  } else if 0 < best.mismatches < closest_permitted.mismatches {
+    (best.conventions[0], none)
+  } else {
+    (closest_permitted.conventions[0], none)
+  }
+
+  proof scoring.zero_means_every_picture_matches(scenes, pictures, convention, slip)
+  outcome: Outcome = match simplest_disagreement(scenes, pictures, convention, slip) {
+    some(i) => :failed(compare(i, scenes[i], convention, slip, pictures[i]))
+    none if slip is none and permitted.has(convention) => :passed(convention)
+    none => panic("an explanation that scored mismatches has none")
+  }
+
+  Verdict { best, closest_permitted, slipped, outcome }
+}
+
+// Returns the best fit under a slip or under none, and the best that has permitted conventions.
+fn closest_fits(
+  scenes: [Scene],
+  pictures: [Picture],
+  slip: Slip?,
+  scores: [Score],
+  permitted: Family,
+) -> (Fit, Fit) {
+  proved require are_scores(scores, scenes, pictures, slip)
+
+  claim is_closest(result.0, scenes, pictures, slip, _ => true)
+  claim is_closest(result.1, scenes, pictures, slip, each => permitted.has(each))
+
+  proof some_score_is_permitted(scores, scenes, pictures, slip, permitted)
   best = best_fit(scores)
   closest_permitted = best_fit(scores.filter(score => permitted.has(score.convention)))
   proof {
-    lowest_score_is_closest(best, scores, scenes, pictures, _ => true)
+    lowest_score_is_closest(best, scores, scenes, pictures, slip, _ => true)
     lowest_score_is_closest(
       closest_permitted,
       scores,
       scenes,
       pictures,
+      slip,
       each => permitted.has(each),
     )
-    prove every each: Convention {
-      matches(each, scenes, pictures) == (true_score(scenes, pictures, each, none) == 0)
-    } by {
-      scoring.zero_means_every_picture_matches(scenes, pictures, each)
+  }
+
+  (best, closest_permitted)
+}
+
+// Whether these are, in order, just the slips that get the fewest pixels wrong, each with its fits.
+spec fn are_best_slips(
+  slipped: [SlipFit],
+  scenes: [Scene],
+  pictures: [Picture],
+  permitted: Family,
+) -> Bool {
+  require slipped.size > 0
+
+  fewest = slipped[0].best.mismatches
+  (every i in 1..slipped.size { Int(slipped[i - 1].slip) < Int(slipped[i].slip) })
+    and (every fit in slipped {
+      fit.best.mismatches == fewest
+        and is_closest(fit.best, scenes, pictures, fit.slip, _ => true)
+        and is_closest(
+          fit.closest_permitted,
+          scenes,
+          pictures,
+          fit.slip,
+          each => permitted.has(each),
+        )
+    })
+    and every slip: Slip {
+      (any fit in slipped { fit.slip == slip })
+        or every convention: Convention { true_score(scenes, pictures, convention, slip) > fewest }
+    }
+}
+
+// Returns the slips that tie for the best fit, or nothing unless they're far better than
+// `unslipped`.
+fn best_slips(
+  scenes: [Scene],
+  pictures: [Picture],
+  slip_scores: [List<Score>],
+  unslipped: Fit,
+  permitted: Family,
+) -> List<SlipFit> {
+  proved require are_slip_scores(slip_scores, scenes, pictures)
+  proved require is_closest(unslipped, scenes, pictures, none, _ => true)
+
+  claim (result.size == 0) == every slip: Slip {
+    every convention: Convention {
+      2 * true_score(scenes, pictures, convention, slip) >= unslipped.mismatches
     }
   }
 
-  // If a mistake explains every pixel, what's left to show is how it differs from what's permitted.
-  shown = if 0 < best.mismatches < closest_permitted.mismatches { best } else { closest_permitted }
-  convention = shown.conventions[0]
-  prove shown.conventions.has(convention)
-  prove true_score(scenes, pictures, convention, none) == shown.mismatches
-  prove permitted.has(convention) or not matches(convention, scenes, pictures)
-  outcome: Outcome = match simplest_disagreement(scenes, pictures, convention) {
-    some(i) => :failed(compare(i, scenes[i], convention, pictures[i]))
-    none if permitted.has(convention) => :passed(convention)
-    none => panic("a convention that scored mismatches has none")
+  claim result.size == 0 or are_best_slips(result, scenes, pictures, permitted)
+
+  if slip_scores.is_empty() { return [] }
+
+  all_fits = Slip.all.map(slip => {
+    (best, closest_permitted) =
+      closest_fits(scenes, pictures, slip, slip_scores[Int(slip)], permitted)
+    SlipFit { slip, best, closest_permitted }
+  })
+
+  lowest = all_fits.min_by(fit => fit.best.mismatches) else panic("there's a fit for each slip")
+  if not lowest.best.is_far_better_than(unslipped) { return [] }
+  all_fits.filter(fit => fit.best.mismatches == lowest.best.mismatches)
+}
+
+// Whether this is one of the ties, and none comes before it. Those with permitted conventions come
+// first, and then it's the order of `rules`, which lists slips last.
+spec fn is_first_tie(
+  convention: Convention,
+  slip: Slip,
+  slipped: [SlipFit],
+  permitted: Family,
+) -> Bool {
+  (any fit in slipped { fit.slip == slip and fit.best.conventions.has(convention) })
+    and every fit in slipped {
+      every other in fit.best.conventions {
+        if permitted.has(other) != permitted.has(convention) {
+          permitted.has(convention)
+        } else if other != convention {
+          convention.position() < other.position()
+        } else {
+          Int(slip) <= Int(fit.slip)
+        }
+      }
+    }
+}
+
+fn first_tie(slipped: [SlipFit], permitted: Family) -> Tie {
+  proved require slipped.size > 0 and slipped[0].best.conventions.size > 0
+
+  claim is_first_tie(result.convention, result.slip, slipped, permitted)
+
+  var first = Tie { convention: slipped[0].best.conventions[0], slip: slipped[0].slip }
+  for fit in slipped {
+    for convention in fit.best.conventions {
+      tie = Tie { convention, slip: fit.slip }
+      if tie.rank(permitted) < first.rank(permitted) { first = tie }
+    }
   }
 
-  Verdict { best, closest_permitted, outcome }
+  first
+}
+
+fn Tie.rank(self, permitted: Family) -> (Bool, Int, Int) {
+  (not permitted.has(@convention), @convention.position(), Int(@slip))
 }
 
 // Whether no candidate gets fewer pixels wrong than the fit says, and the fit lists just those that
@@ -136,14 +300,15 @@ pub spec fn is_closest(
   fit: Fit,
   scenes: [Scene],
   pictures: [Picture],
+  slip: Slip?,
   is_candidate: fn(Convention) -> Bool,
 ) -> Bool {
   fit.conventions.size > 0
     and fit.conventions == conventions.filter(
-      each => is_candidate(each) and true_score(scenes, pictures, each, none) == fit.mismatches
+      each => is_candidate(each) and true_score(scenes, pictures, each, slip) == fit.mismatches
     )
     and every convention: Convention {
-      score = true_score(scenes, pictures, convention, none)
+      score = true_score(scenes, pictures, convention, slip)
       (not is_candidate(convention) or score >= fit.mismatches)
         and fit.conventions.has(convention)
           == (is_candidate(convention) and score == fit.mismatches)
@@ -188,39 +353,50 @@ fn is_simpler(a: Scene, b: Scene) -> Bool {
 }
 
 // Of scenes that are equally simple, this returns the first.
-fn simplest_disagreement(scenes: [Scene], pictures: [Picture], convention: Convention) -> Size? {
+fn simplest_disagreement(
+  scenes: [Scene],
+  pictures: [Picture],
+  convention: Convention,
+  slip: Slip?,
+) -> Size? {
   require pictures.size == scenes.size
 
   claim if result is some(found) {
-    found < scenes.size and reference.draw(scenes[found], convention) != pictures[found]
+    found < scenes.size and reference.draw(scenes[found], convention, slip) != pictures[found]
   }
 
   claim every i in 0..scenes.size {
-    reference.draw(scenes[i], convention) == pictures[i]
+    reference.draw(scenes[i], convention, slip) == pictures[i]
       or result is some(found) and not is_preferred(scenes, i, found)
   }
 
   var simplest: Size? = none
   for i, scene in scenes {
     if simplest is some(found) and not is_simpler(scene, scenes[found]) { continue }
-    if reference.draw(scene, convention) != pictures[i] { simplest = i }
+    if reference.draw(scene, convention, slip) != pictures[i] { simplest = i }
   }
 
   simplest
 }
 
-fn compare(index: Size, scene: Scene, convention: Convention, submitted: Picture) -> Disagreement {
+fn compare(
+  index: Size,
+  scene: Scene,
+  convention: Convention,
+  slip: Slip?,
+  submitted: Picture,
+) -> Disagreement {
   proved require submitted.width == scene.width and submitted.height == scene.height
 
-  claim result.scene == index and result.convention == convention
-  claim result.expected == reference.draw(scene, convention)
+  claim result.scene == index and result.convention == convention and result.slip == slip
+  claim result.expected == reference.draw(scene, convention, slip)
   claim result.count == wrong_pixels(result.expected, submitted)
   claim lists_first(result.first, result.expected, submitted, listed_mismatches)
   claim if result.expected != submitted { result.first.size > 0 }
 
-  expected = reference.draw(scene, convention)
+  expected = reference.draw(scene, convention, slip)
   count = count_mismatches(expected, submitted)
   first = first_mismatches(expected, submitted, listed_mismatches)
   proof picture.equal_means_no_wrong_pixels(expected, submitted)
-  Disagreement { scene: index, convention, expected, count, first }
+  Disagreement { scene: index, convention, slip, expected, count, first }
 }

@@ -11,7 +11,8 @@ fn judge(
   pictures: List<Picture>,
   permitted: Family = Family.standard(),
 ) -> Verdict {
-  decide(scenes, pictures, scoring.score_all(scenes, [pictures])[0], permitted)
+  scores = scoring.score_all(scenes, [pictures])
+  decide(scenes, pictures, scores[0], scoring.score_slips(scenes, [pictures], scores)[0], permitted)
 }
 
 test "on the probes, every permitted convention passes as itself, and every mistake is found and fails" {
@@ -19,7 +20,7 @@ test "on the probes, every permitted convention passes as itself, and every mist
   standard = Family.standard()
   all_scores = scoring.score_all(probes, conventions.map(convention => drawn(probes, convention)))
   for i, convention in conventions {
-    verdict = decide(probes, drawn(probes, convention), all_scores[i], standard)
+    verdict = decide(probes, drawn(probes, convention), all_scores[i], [], standard)
     expect verdict.best.mismatches == 0 and verdict.best.conventions.has(convention)
     if standard.has(convention) {
       expect verdict.best.conventions == [convention] and verdict.outcome == :passed(convention)

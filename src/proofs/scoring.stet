@@ -179,16 +179,22 @@ proof fn layers_make_the_picture(
   picture.words_count_pixels(whole, submitted)
 }
 
-proof fn no_wrong_scenes(scenes: [Scene], pictures: [Picture], convention: Convention, count: Int) {
+proof fn no_wrong_scenes(
+  scenes: [Scene],
+  pictures: [Picture],
+  convention: Convention,
+  slip: Slip?,
+  count: Int,
+) {
   require fits(pictures, scenes), 0 <= count <= scenes.size
 
-  claim (wrong_in_scenes(scenes, pictures, convention, none, count) == 0)
-    == every i in 0..count { reference.draw(scenes[i], convention) == pictures[i] }
+  claim (wrong_in_scenes(scenes, pictures, convention, slip, count) == 0)
+    == every i in 0..count { reference.draw(scenes[i], convention, slip) == pictures[i] }
 
   if count > 0 {
-    no_wrong_scenes(scenes, pictures, convention, count - 1)
+    no_wrong_scenes(scenes, pictures, convention, slip, count - 1)
     picture.equal_means_no_wrong_pixels(
-      reference.draw(scenes[count - 1], convention),
+      reference.draw(scenes[count - 1], convention, slip),
       pictures[count - 1],
     )
   }

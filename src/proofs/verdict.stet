@@ -10,18 +10,19 @@ proof fn lowest_score_is_closest(
   scores: [Score],
   scenes: [Scene],
   pictures: [Picture],
+  slip: Slip?,
   is_candidate: fn(Convention) -> Bool,
 ) {
   spec candidates = scores.filter(score => is_candidate(score.convention))
 
-  require are_scores(scores, scenes, pictures, none)
+  require are_scores(scores, scenes, pictures, slip)
   require is_best_fit(fit, candidates), fit.conventions == tied_at(candidates, fit.mismatches)
 
-  claim is_closest(fit, scenes, pictures, is_candidate)
+  claim is_closest(fit, scenes, pictures, slip, is_candidate)
 
-  ties_keep_their_order(scores, conventions, scenes, pictures, is_candidate, fit.mismatches)
+  ties_keep_their_order(scores, conventions, scenes, pictures, slip, is_candidate, fit.mismatches)
   prove every convention: Convention {
-    score = true_score(scenes, pictures, convention, none)
+    score = true_score(scenes, pictures, convention, slip)
     (not is_candidate(convention) or score >= fit.mismatches)
       and fit.conventions.has(convention) == (is_candidate(convention) and score == fit.mismatches)
   } by {
@@ -36,18 +37,19 @@ proof fn ties_keep_their_order(
   listed: [Convention],
   scenes: [Scene],
   pictures: [Picture],
+  slip: Slip?,
   is_candidate: fn(Convention) -> Bool,
   mismatches: Int,
 ) {
   require scores.size == listed.size,
     every i, score in scores {
       score.convention == listed[i]
-        and score.mismatches == true_score(scenes, pictures, score.convention, none)
+        and score.mismatches == true_score(scenes, pictures, score.convention, slip)
     }
 
   claim tied_at(scores.filter(score => is_candidate(score.convention)), mismatches)
     == listed.filter(
-      each => is_candidate(each) and true_score(scenes, pictures, each, none) == mismatches
+      each => is_candidate(each) and true_score(scenes, pictures, each, slip) == mismatches
     )
 
   if scores.size > 0 {
@@ -57,6 +59,7 @@ proof fn ties_keep_their_order(
       listed[..last],
       scenes,
       pictures,
+      slip,
       is_candidate,
       mismatches,
     )
@@ -67,9 +70,10 @@ proof fn some_score_is_permitted(
   scores: [Score],
   scenes: [Scene],
   pictures: [Picture],
+  slip: Slip?,
   permitted: Family,
 ) {
-  require are_scores(scores, scenes, pictures, none)
+  require are_scores(scores, scenes, pictures, slip)
 
   claim any score in scores { permitted.has(score.convention) }
 
