@@ -3,6 +3,7 @@ import random
 import server/scenarios { CommandResult, run_command, write_file }
 import ./convention { conventions }
 import ./plain_judge
+import ./slip_contests
 
 const two_scenes = "scene 3 3\ntriangle 0.5 0.5 2.5 0.5 0.5 2.5\nscene 3 1\nline 0.5 0.5 2.5 0.5\n"
 const top_left_dump = "P1\n3 3\n110\n100\n000\nP1\n3 1\n111\n"
@@ -289,6 +290,16 @@ test "a mistake is only spelled out if it more than halves the wrong pixels" wit
     expect printed.contains("The closest permitted convention, with {strays + 4} pixels wrong, is:")
     expect printed.contains(" edges=inclusive rounding=any ends=any (not permitted)\n")
     expect printed.contains("\n      edges=inclusive: a triangle owns") == (strays == 3)
+  })
+}
+
+test "contests with slips get the reports that the owner asked for" with scenarios {
+  contest = each(slip_contests.contests())
+  with_tool(() => {
+    for (name, contents) in contest.dumps { write_file(name, contents) }
+    names = contest.dumps.map(((name, _)) => name).join(" ")
+    expect run_command("judge - {names}", input: contest.scenes)
+      == CommandResult { exit_code: 1, stdout: contest.reports }
   })
 }
 

@@ -1,0 +1,361 @@
+// Contests with slips, and the exact reports that the owner asked for. main.tests runs them.
+import ./generator
+
+pub data Contest { scenes: Text, dumps: List<(Text, Text)>, reports: Text }
+
+pub fn contests() -> List<Contest> {
+  [upside_down(), on_top(), stray_pixel(), tied_slips(), half_as_many(), weak_fit()]
+}
+
+fn probes_and_more() -> Text {
+  generator.probes.map(probe => probe.text()).join("")
+    + "scene 3 5\nline 0.75 0.25 2.25 4.75\nscene 4 4\ntriangle 0 0 0 4 4 0\n"
+}
+
+// An entrant who draws upside down is blamed for nothing else, and the next one still passes.
+fn upside_down() -> Contest {
+  ann = """
+    P1 2 2 00 10  P1 3 3 000 100 110  P1 3 3 000 010 000  P1 3 3 000 000 100  P1 3 3 000 110 010
+    P1 3 1 111  P1 3 1 110  P1 5 3 00011 01100 10000  P1 5 3 00011 01100 10000
+    P1 5 3 00000 00110 11000  P1 5 3 00000 00110 11000  P1 3 2 011 100  P1 3 3 011 100 000
+    P1 3 2 111 000  P1 4 2 0000 1111  P1 4 1 1000  P1 4 4 0000 0100 0110 0000
+    P1 4 4 1000 1100 1110 1111  P1 4 3 1000 1110 1111  P1 3 5 001 010 010 010 100
+    P1 4 4 0000 1000 1100 1110
+    """
+  bob = """
+    P1 2 2 10 00  P1 3 3 110 100 000  P1 3 3 000 010 000  P1 3 3 100 000 000  P1 3 3 010 110 000
+    P1 3 1 111  P1 3 1 110  P1 5 3 10000 01100 00011  P1 5 3 10000 01100 00011
+    P1 5 3 11000 00110 00000  P1 5 3 11000 00110 00000  P1 3 2 100 011  P1 3 3 000 100 011
+    P1 3 2 000 111  P1 4 2 1111 0000  P1 4 1 1000  P1 4 4 0000 0110 0100 0000
+    P1 4 4 1111 1110 1100 1000  P1 4 3 1111 1110 1000  P1 3 5 100 010 010 010 001
+    P1 4 4 1110 1100 1000 0000
+    """
+  reports = """
+    ann.pbm: FAIL
+      Every pixel of 21 scenes is explained by:
+        centers=half vertices=exact edges=top-left rounding=high ends=both slip=flipped (not permitted)
+          slip=flipped: the rows are in reverse order
+
+      Compared with centers=half vertices=exact edges=top-left rounding=high ends=both,
+      the simplest scene that disagrees is number 1:
+        scene 2 2
+        triangle 0.25 0.25 1 0.25 0.25 1
+
+               0   1
+           0 ---   .
+             ---
+           1 +++   .
+             +++
+        ### in both   +++ only submitted   --- only expected
+
+        (0, 0): expected 1, submitted 0
+        (0, 1): expected 0, submitted 1
+
+    bob.pbm: PASS
+      Every pixel of 21 scenes is explained by:
+        centers=half vertices=exact edges=top-left rounding=high ends=both
+
+
+    """
+  Contest { scenes: probes_and_more(), dumps: [("ann.pbm", ann), ("bob.pbm", bob)], reports }
+}
+
+// A slip can be on top of a mistake, or of a permitted convention.
+fn on_top() -> Contest {
+  cy = """
+    P1 2 2 10 00  P1 3 3 111 110 100  P1 3 3 000 000 000  P1 3 3 110 100 000  P1 3 3 000 000 000
+    P1 3 1 111  P1 3 1 110  P1 5 3 10000 01100 00011  P1 5 3 10000 01100 00011
+    P1 5 3 11000 00110 00000  P1 5 3 11000 00110 00000  P1 3 2 100 011  P1 3 3 000 100 011
+    P1 3 2 000 111  P1 4 2 1111 0000  P1 4 1 1000  P1 4 4 0000 0110 0100 0000
+    P1 4 4 1111 1111 1110 1100  P1 4 3 1111 1110 1000  P1 3 5 100 010 010 010 001
+    P1 4 4 0000 0000 0000 0000
+    """
+  di = """
+    P1 2 2 10 00  P1 3 3 110 100 000  P1 3 3 000 010 000  P1 3 3 100 000 000  P1 3 3 010 110 000
+    P1 3 1 111  P1 3 1 111  P1 5 3 10000 01100 00011  P1 5 3 11000 00110 00001
+    P1 5 3 10000 01100 00011  P1 5 3 11000 00110 00001  P1 3 2 100 011  P1 3 3 000 100 011
+    P1 3 2 000 111  P1 4 2 1100 0011  P1 4 1 0100  P1 4 4 0000 0110 0100 0000
+    P1 4 4 1111 1110 1100 1000  P1 4 3 1111 1110 1000  P1 3 5 100 010 010 001 001
+    P1 4 4 1110 1100 1000 0000
+    """
+  reports = """
+    cy.pbm: FAIL
+      Every pixel of 21 scenes is explained by:
+        centers=half vertices=exact edges=inclusive rounding=high ends=both slip=cull-ccw (not permitted)
+          edges=inclusive: a triangle owns the centers on all its edges, so neighbors overlap
+          slip=cull-ccw: counterclockwise triangles are left out
+
+      Compared with centers=half vertices=exact edges=inclusive rounding=high ends=both,
+      the simplest scene that disagrees is number 3:
+        scene 3 3
+        triangle 2.5 2.5 2.5 0.5 0.5 2.5
+
+               0   1   2
+           0   .   . ---
+                     ---
+           1   . --- ---
+                 --- ---
+           2 --- --- ---
+             --- --- ---
+        ### in both   +++ only submitted   --- only expected
+
+        (2, 0): expected 1, submitted 0
+        (1, 1): expected 1, submitted 0
+        (2, 1): expected 1, submitted 0
+        (0, 2): expected 1, submitted 0
+        (1, 2): expected 1, submitted 0
+        (2, 2): expected 1, submitted 0
+
+    di.pbm: FAIL
+      Every pixel of 21 scenes is explained by:
+        centers=half vertices=exact edges=top-left rounding=end ends=both slip=line-floor (not permitted)
+          slip=line-floor: a line's endpoints are rounded down to pixels
+
+      Compared with centers=half vertices=exact edges=top-left rounding=end ends=both,
+      the simplest scene that disagrees is number 7:
+        scene 3 1
+        line 0 0 2 0
+
+               0   1   2
+           0 ### ### +++
+             ### ### +++
+        ### in both   +++ only submitted   --- only expected
+
+        (2, 0): expected 0, submitted 1
+
+
+    """
+  Contest { scenes: probes_and_more(), dumps: [("cy.pbm", cy), ("di.pbm", di)], reports }
+}
+
+// A slip that leaves pixels wrong is what the scene is shown against.
+fn stray_pixel() -> Contest {
+  ed = """
+    P1 2 2 10 01  P1 3 3 110 100 000  P1 3 3 000 010 000  P1 3 3 100 000 000  P1 3 3 010 110 000
+    P1 3 1 000  P1 3 1 000  P1 5 3 00000 00000 00000  P1 5 3 00000 00000 00000
+    P1 5 3 00000 00000 00000  P1 5 3 00000 00000 00000  P1 3 2 000 000  P1 3 3 000 000 000
+    P1 3 2 000 000  P1 4 2 0000 0000  P1 4 1 0000  P1 4 4 0000 0110 0100 0000
+    P1 4 4 1111 1110 1100 1000  P1 4 3 1111 1110 1000  P1 3 5 000 000 000 000 000
+    P1 4 4 1110 1100 1000 0000
+    """
+  reports = """
+    ed.pbm: FAIL
+      No convention explains every pixel. The best fit, with 1 pixel wrong, is:
+        centers=half vertices=exact edges=top-left rounding=any ends=any slip=no-lines (not permitted)
+          slip=no-lines: lines are left out
+        (28 combinations fit equally well.)
+
+      Compared with centers=half vertices=exact edges=top-left rounding=high ends=both slip=no-lines,
+      the simplest scene that disagrees is number 1:
+        scene 2 2
+        triangle 0.25 0.25 1 0.25 0.25 1
+
+               0   1
+           0 ###   .
+             ###
+           1   . +++
+                 +++
+        ### in both   +++ only submitted   --- only expected
+
+        (1, 1): expected 0, submitted 1
+
+
+    """
+  Contest { scenes: probes_and_more(), dumps: [("ed.pbm", ed)], reports }
+}
+
+// Each slip that ties has its own line.
+fn tied_slips() -> Contest {
+  flo = "P1 4 4 0000 0000 0000 0000"
+  reports = """
+    flo.pbm: FAIL
+      Every pixel of 1 scene is explained by:
+        centers=any vertices=any edges=any rounding=any ends=any slip=inverted (not permitted)
+          slip=inverted: 0 and 1 are swapped
+        centers=any vertices=any edges=any rounding=any ends=any slip=blank (not permitted)
+          slip=blank: nothing is drawn
+        centers=any vertices=any edges=any rounding=any ends=any slip=no-triangles (not permitted)
+          slip=no-triangles: triangles are left out
+        centers=any vertices=any edges=any rounding=any ends=any slip=cull-cw (not permitted)
+          slip=cull-cw: clockwise triangles are left out
+        centers=any vertices=any edges=any rounding=any ends=any slip=no-clipped (not permitted)
+          slip=no-clipped: shapes with a vertex off the canvas are left out
+        (8400 combinations fit equally well.)
+
+      Compared with centers=half vertices=exact edges=top-left rounding=high ends=both,
+      the simplest scene that disagrees is number 1:
+        scene 4 4
+        triangle -2 -2 20 -2 -2 20
+
+               0   1   2   3
+           0 --- --- --- ---
+             --- --- --- ---
+           1 --- --- --- ---
+             --- --- --- ---
+           2 --- --- --- ---
+             --- --- --- ---
+           3 --- --- --- ---
+             --- --- --- ---
+        ### in both   +++ only submitted   --- only expected
+
+        (0, 0): expected 1, submitted 0
+        (1, 0): expected 1, submitted 0
+        (2, 0): expected 1, submitted 0
+        (3, 0): expected 1, submitted 0
+        (0, 1): expected 1, submitted 0
+        (1, 1): expected 1, submitted 0
+        (2, 1): expected 1, submitted 0
+        (3, 1): expected 1, submitted 0
+        (0, 2): expected 1, submitted 0
+        (1, 2): expected 1, submitted 0
+        and 6 more
+
+
+    """
+  Contest { scenes: "scene 4 4\ntriangle -2 -2 20 -2 -2 20\n", dumps: [("flo.pbm", flo)], reports }
+}
+
+// A slip isn't named at exactly half as many wrong pixels, but is at fewer.
+fn half_as_many() -> Contest {
+  gus = "P1 3 3 000 000 000  P1 4 4 1111 1111 1111 1111  P1 20 1 11111111100000000000"
+  hal = "P1 3 3 000 000 000  P1 4 4 1111 1111 1111 1111  P1 20 1 11111111000000000000"
+  reports = """
+    gus.pbm: FAIL
+      No convention explains every pixel. The best fit, with 18 pixels wrong, is:
+        centers=any vertices=exact edges=top-left,top-right,bottom-left,bottom-right rounding=high,low,start,end,even ends=both,start,end
+        centers=any vertices=exact edges=top-left,top-right,bottom-left,bottom-right rounding=high,low,start,end,even ends=neither (not permitted)
+        centers=any vertices=exact edges=top-left,top-right,bottom-left,bottom-right rounding=floor,cast ends=any (not permitted)
+        centers=any vertices=exact edges=inclusive,exclusive rounding=any ends=any (not permitted)
+        centers=any vertices=floor,truncate,nearest,even edges=any rounding=any ends=any (not permitted)
+        (1680 combinations fit equally well.)
+
+      Compared with centers=half vertices=exact edges=top-left rounding=high ends=both,
+      the simplest scene that disagrees is number 3:
+        scene 20 1
+
+               0   1   2   3   4   5   6   7   8   9  10  11  12  13  14  15
+           0 +++ +++ +++ +++ +++ +++ +++ +++ +++   .   .   .   .   .   .   .
+             +++ +++ +++ +++ +++ +++ +++ +++ +++
+        ### in both   +++ only submitted   --- only expected
+        Only columns 0 to 15 and rows 0 to 0 are shown.
+
+        (0, 0): expected 0, submitted 1
+        (1, 0): expected 0, submitted 1
+        (2, 0): expected 0, submitted 1
+        (3, 0): expected 0, submitted 1
+        (4, 0): expected 0, submitted 1
+        (5, 0): expected 0, submitted 1
+        (6, 0): expected 0, submitted 1
+        (7, 0): expected 0, submitted 1
+        (8, 0): expected 0, submitted 1
+
+    hal.pbm: FAIL
+      No convention explains every pixel. The best fit, with 8 pixels wrong, is:
+        centers=any vertices=any edges=any rounding=any ends=any slip=cull-cw (not permitted)
+          slip=cull-cw: clockwise triangles are left out
+        (1680 combinations fit equally well.)
+
+      Compared with centers=half vertices=exact edges=top-left rounding=high ends=both slip=cull-cw,
+      the simplest scene that disagrees is number 3:
+        scene 20 1
+
+               0   1   2   3   4   5   6   7   8   9  10  11  12  13  14  15
+           0 +++ +++ +++ +++ +++ +++ +++ +++   .   .   .   .   .   .   .   .
+             +++ +++ +++ +++ +++ +++ +++ +++
+        ### in both   +++ only submitted   --- only expected
+        Only columns 0 to 15 and rows 0 to 0 are shown.
+
+        (0, 0): expected 0, submitted 1
+        (1, 0): expected 0, submitted 1
+        (2, 0): expected 0, submitted 1
+        (3, 0): expected 0, submitted 1
+        (4, 0): expected 0, submitted 1
+        (5, 0): expected 0, submitted 1
+        (6, 0): expected 0, submitted 1
+        (7, 0): expected 0, submitted 1
+
+
+    """
+  Contest {
+    scenes: "scene 3 3\ntriangle -2 -2 20 -2 -2 20\nscene 4 4\ntriangle -2 -2 -2 20 20 -2\nscene 20 1\n",
+    dumps: [("gus.pbm", gus), ("hal.pbm", hal)],
+    reports,
+  }
+}
+
+// A mistake that fits only a little better is listed, and isn't spelled out.
+fn weak_fit() -> Contest {
+  ivy = """
+    P1 2 2 10 00  P1 3 3 110 100 000  P1 3 3 000 010 000  P1 3 3 100 000 000  P1 3 3 010 110 000
+    P1 3 1 010  P1 3 1 110  P1 5 3 00000 01100 00010  P1 5 3 00000 01100 00010
+    P1 5 3 11000 00110 00000  P1 5 3 11000 00110 00000  P1 3 2 100 011  P1 3 3 000 100 011
+    P1 3 2 000 111  P1 4 2 1111 0000  P1 4 1 1000  P1 4 4 0000 0110 0100 0001
+    P1 4 4 1111 1110 1100 1001  P1 4 3 1111 1110 1000  P1 3 5 100 010 010 010 101
+    P1 4 4 1110 1100 1000 0001
+    """
+  jo = """
+    P1 2 2 10 00  P1 3 3 110 100 000  P1 3 3 000 010 000  P1 3 3 100 000 000  P1 3 3 010 110 000
+    P1 3 1 010  P1 3 1 110  P1 5 3 00000 01100 00010  P1 5 3 00000 01100 00010
+    P1 5 3 11000 00110 00000  P1 5 3 11000 00110 00000  P1 3 2 100 011  P1 3 3 000 100 011
+    P1 3 2 000 111  P1 4 2 1111 0000  P1 4 1 1000  P1 4 4 0000 0110 0100 0001
+    P1 4 4 1111 1110 1100 1000  P1 4 3 1111 1110 1000  P1 3 5 100 010 010 010 001
+    P1 4 4 1110 1100 1000 0000
+    """
+  reports = """
+    ivy.pbm: FAIL
+      No convention explains every pixel. The best fit, with 4 pixels wrong, is:
+        centers=half vertices=exact edges=top-left rounding=high ends=neither (not permitted)
+      The closest permitted convention, with 7 pixels wrong, is:
+        centers=half vertices=exact edges=top-left rounding=high ends=start,end
+        (2 combinations fit equally well.)
+
+      Compared with centers=half vertices=exact edges=top-left rounding=high ends=neither,
+      the simplest scene that disagrees is number 20:
+        scene 3 5
+        line 0.75 0.25 2.25 4.75
+
+               0   1   2
+           0 ###   .   .
+             ###
+           1   . ###   .
+                 ###
+           2   . ###   .
+                 ###
+           3   . ###   .
+                 ###
+           4 +++   . ###
+             +++     ###
+        ### in both   +++ only submitted   --- only expected
+
+        (0, 4): expected 0, submitted 1
+
+    jo.pbm: FAIL
+      No convention explains every pixel. The best fit, with 1 pixel wrong, is:
+        centers=half vertices=exact edges=top-left rounding=high ends=neither (not permitted)
+          ends=neither: a line leaves out both of its endpoints
+      The closest permitted convention, with 4 pixels wrong, is:
+        centers=half vertices=exact edges=top-left rounding=high ends=start,end
+        (2 combinations fit equally well.)
+
+      Compared with centers=half vertices=exact edges=top-left rounding=high ends=neither,
+      the simplest scene that disagrees is number 17:
+        scene 4 4
+        triangle 0.75 0.75 3.75 0.75 0.75 3.75
+
+               0   1   2   3
+           0   .   .   .   .
+
+           1   . ### ###   .
+                 ### ###
+           2   . ###   .   .
+                 ###
+           3   .   .   . +++
+                         +++
+        ### in both   +++ only submitted   --- only expected
+
+        (3, 3): expected 0, submitted 1
+
+
+    """
+  Contest { scenes: probes_and_more(), dumps: [("ivy.pbm", ivy), ("jo.pbm", jo)], reports }
+}
