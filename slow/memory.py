@@ -39,6 +39,14 @@ def check_entrants(count):
     assert peak <= right_peak + 320 * MIB, f"one entrant takes {right_peak // MIB} MiB"
 
 
+def check_slips(count):
+    """With one tiny scene, the scores take far more memory than the pictures do."""
+    reports, peak = judge(["blank"] * count)
+    print(f"{count} entrants with slips: {peak // MIB} MiB")
+    assert reports.count("slip=blank: ") == count
+    assert peak <= 320 * MIB
+
+
 with tempfile.TemporaryDirectory() as folder:
     os.chdir(folder)
     with open("scenes", "w") as file:
@@ -54,3 +62,10 @@ with tempfile.TemporaryDirectory() as folder:
     for start in [b"", b"#", b"P1 ", b"P1 1024 1024 0", PICTURE * SCENES]:
         for repeated in ["0", "\n", "x"]:
             check_runaway(start, repeated)
+
+    with open("scenes", "w") as file:
+        file.write("scene 2 1\ntriangle -2 -2 20 -2 -2 20\n")
+    with open("blank", "w") as file:
+        file.write("P1 2 1 00")
+    for count in [6000, 20000]:
+        check_slips(count)

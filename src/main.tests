@@ -293,6 +293,38 @@ test "a mistake is only spelled out if it more than halves the wrong pixels" wit
   })
 }
 
+test "under a slip, a mistake is weighed against permitted conventions with that slip"
+    with scenarios {
+  // The last triangle is missing, so every convention without a slip is far worse.
+  scenes =
+    "scene 4 4\ntriangle 0.5 0.5 0.5 3.5 3.5 0.5\nscene 10 1\nscene 9 9\ntriangle 0 0 9 0 0 9"
+  with_tool(() => {
+    strays = each(3, 4)
+    row = "1".repeat(strays).pad_end(10, '0')
+    write_file("gil", "P1 4 4 1111 1110 1100 1000 P1 10 1 {row} P1 9 9 {"0".repeat(81)}")
+    printed = run_command("judge - gil", input: scenes).stdout
+    expect printed.contains(" edges=inclusive rounding=any ends=any slip=cull-cw (not permitted)\n")
+    expect printed.contains("\n      edges=inclusive: a triangle owns") == (strays == 3)
+    expect printed.contains("\n      slip=cull-cw: clockwise triangles are left out\n")
+  })
+}
+
+test "in a contest with many slips, each entrant gets the report that they would alone"
+    with scenarios {
+  set_time_limit(120s)
+  kinds = ["slip=flipped", "ends=both", "slip=no-lines", "slip=inverted", "ends=neither", "empty"]
+  with_tool(() => {
+    for kind in kinds[..5] {
+      write_file(kind, run_command("draw scenes --as {kind}").stdout)
+    }
+
+    write_file("empty", "")
+    alone = kinds.map(kind => run_command("judge scenes {kind}").stdout)
+    expect run_command("judge scenes {"{kinds.join(" ")} ".repeat(50)}")
+      == CommandResult { exit_code: 1, stdout: alone.join("").repeat(50) }
+  })
+}
+
 test "contests with slips get the reports that the owner asked for" with scenarios {
   contest = each(slip_contests.contests())
   with_tool(() => {

@@ -75,3 +75,35 @@ test "the contest decides what's permitted" {
   expect judge(probes, drawn(probes, overlapping), permitted).outcome == :passed(overlapping)
   expect judge(probes, drawn(probes, Convention {}), permitted).outcome is :failed(_)
 }
+
+test "each slip is found, on top of a permitted convention or a mistake" {
+  set_time_limit(120s)
+  scenes = probes + List.filled_by(60, i => generator.random_scene(1, i, 16))
+  (convention, slip) = (each(Convention {}, Convention { edges: :exclusive }), each(Slip.all))
+  verdict = judge(scenes, scenes.map(scene => reference.draw(scene, convention, slip)))
+  expect verdict.slipped is [only]
+    and (only.slip, only.best.mismatches) == (slip, 0)
+    and only.best.conventions.has(convention)
+  expect verdict.outcome is :failed(shown) and shown.slip is none
+}
+
+test "a slip that makes no difference is never mentioned, and the entrant passes" {
+  scenes = parse("scene 3 1\nline 0.5 0.5 2.5 0.5")
+  slip = each(Slip.flipped, :no_triangles, :no_backward, :no_clipped, :by_columns)
+  verdict = judge(scenes, [reference.draw(scenes[0], Convention {}, slip)])
+  expect verdict.outcome is :passed(_) and verdict.slipped.is_empty()
+}
+
+fn tying(slip: Slip, convention: Convention) -> SlipFit {
+  fit = Fit { mismatches: 1, conventions: [convention] }
+  SlipFit { slip, best: fit, closest_permitted: fit }
+}
+
+test "the first tie has a permitted convention, then the first convention, then the first slip" {
+  (mistake, permitted) = (Convention { ends: :neither }, Convention { centers: :integer })
+  first = tying(:flipped, mistake)
+  expect first_tie([first, tying(:short, permitted)], Family.standard()).slip == :short
+  expect first_tie([first, tying(:short, mistake)], Family.standard()).slip == :flipped
+  expect first_tie([tying(:flipped, permitted), tying(:short, Convention {})], Family.standard())
+    == Tie { convention: Convention {}, slip: :short }
+}

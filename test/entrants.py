@@ -78,6 +78,24 @@ def short_scanline(points, width, height):
     return scanline(points, width - 1, height)
 
 
+def upside_down(draw):
+    return lambda points, width, height: ((x, height - 1 - y) for x, y in draw(points, width, height))
+
+
+def one_winding(points, width, height):
+    """Takes a pixel if no edge test is negative, and forgets that the other winding flips them."""
+    edges = list(zip(points, points[1:] + points[:1]))
+    for y in range(height):
+        for x in range(width):
+            tests = [(bx - ax) * (y + HALF - ay) - (by - ay) * (x + HALF - ax) for (ax, ay), (bx, by) in edges]
+            if min(tests) >= 0 and sum(tests) > 0:
+                yield x, y
+
+
+def floored_bresenham(points, width, height):
+    return bresenham([(floor(x), floor(y)) for x, y in points], width, height)
+
+
 def read_scenes(text):
     scenes = []
     for keyword, *numbers in map(str.split, text.splitlines()):
@@ -127,6 +145,12 @@ check("casting", scanline, casting_dda, 1,
       "centers=half vertices=exact edges=top-left rounding=cast ends=both (not permitted)")
 check("integers", integer_barycentric, bresenham, 1,
       "centers=integer vertices=truncate edges=inclusive rounding=start ends=both (not permitted)")
+check("upside-down", upside_down(scanline), upside_down(dda), 1,
+      "centers=half vertices=exact edges=top-left rounding=high ends=both slip=flipped (not permitted)")
+check("one-winding", one_winding, dda, 1,
+      "centers=half vertices=exact edges=inclusive rounding=high ends=both slip=cull-ccw (not permitted)")
+check("mixed", scanline, floored_bresenham, 1,
+      "centers=half vertices=exact edges=top-left rounding=start ends=both slip=line-floor (not permitted)")
 
 code, lines = judge("short", short_scanline, dda)
 assert code == 1 and lines[1].startswith("No convention explains every pixel."), "\n".join(lines)

@@ -24,6 +24,13 @@ code=0
 expect_line '    (4095, 4095): expected 1, submitted 0'
 expect_line '    Only columns 4080 to 4095 and rows 4080 to 4095 are shown.'
 
+"$PROGRAM" draw largest --as slip=flipped > flipped
+code=0
+"$PROGRAM" judge largest flipped > report || code=$?
+[ "$code" = 1 ]
+expect_line '  Every pixel of 1 scene is explained by:'
+expect_line '      slip=flipped: the rows are in reverse order'
+
 "$PROGRAM" scenes --count 1000 > scenes
 "$PROGRAM" draw scenes > good
 "$PROGRAM" draw scenes --as 'ends=neither' > bad
