@@ -130,34 +130,71 @@ pub fn score_slips(
   proved require every pictures in dumps { fits(pictures, scenes) }
   proved require every i in 0..dumps.size { are_scores(scores[i], scenes, dumps[i], none) }
 
+  claim before score_under(_, _, together) { together.size <= 64 }
   claim min(dumps.size, 1) <= result.size <= dumps.size
   claim every i in 0..result.size { are_slip_scores(result[i], scenes, dumps[i]) }
 
   var unexplained = List<Size>(), count = 0
   while count < dumps.size and unexplained.size < slip_batch_size {
+    invariant count <= dumps.size and unexplained.size <= min(count, slip_batch_size)
+    invariant every i in unexplained { i < count }
+    invariant every i in 0..count { unexplained.has(i) or are_slip_scores([], scenes, dumps[i]) }
+
     if scores[count].all(score => score.mismatches > 0) { unexplained.push(count) }
     count += 1
   }
 
   if unexplained.is_empty() { return List.filled(count, []) }
 
-  by_slip = Slip.all.map(slip => {
-    if slip is :inverted {
-      unexplained.map(i => invert_scores(scores[i], scenes))
-    } else {
-      score_under(slip, scenes, unexplained.map(i => dumps[i][..]))
+  chosen = unexplained.map(i => dumps[i][..])
+  var by_slip = List<List<List<Score>>>()
+  for done, slip in Slip.all {
+    invariant by_slip.size == done and every k in 0..done {
+      by_slip[k].size == unexplained.size
+        and every at, i in unexplained { are_scores(by_slip[k][at], scenes, dumps[i], Slip.all[k]) }
     }
-  })
 
-  List.filled_by(count, i => match unexplained.find(i) {
-    some(at) => by_slip.map(scored => scored[at])
-    none => []
-  })
+    by_slip.push(
+      if slip is :inverted {
+        unexplained.map(i => invert_scores(scores[i], scenes, dumps[i]))
+      } else {
+        score_under(slip, scenes, chosen)
+      }
+    )
+  }
+
+  var by_dump = List.filled(count, List<List<Score>>())
+  for at, i in unexplained {
+    invariant by_dump.size == count and every k in 0..count {
+      unexplained[at..].has(k) or are_slip_scores(by_dump[k], scenes, dumps[k])
+    }
+
+    own = by_slip.map(scored => scored[at])
+    prove every slip: Slip { are_scores(own[Int(slip)], scenes, dumps[i], slip) } by {
+      prove Slip.all[Int(slip)] == slip
+      prove identical(own[Int(slip)], by_slip[Int(slip)][at])
+    }
+
+    by_dump[i] = own
+  }
+
+  by_dump
 }
 
 // Inverting doesn't work a layer at a time. But it gets wrong just the pixels that were right.
-fn invert_scores(scores: [Score], scenes: [Scene]) -> List<Score> {
+fn invert_scores(scores: [Score], scenes: [Scene], pictures: [Picture]) -> List<Score> {
+  proved require fits(pictures, scenes) and are_scores(scores, scenes, pictures, none)
+
+  claim are_scores(result, scenes, pictures, :inverted)
+
   area = scenes.sum(scene => scene.width * scene.height)
+  prove every convention: Convention {
+    true_score(scenes, pictures, convention, :inverted)
+      == area - true_score(scenes, pictures, convention, none)
+  } by {
+    inverting_swaps_right_and_wrong(scenes, pictures, convention, scenes.size)
+  }
+
   scores.map(score => Score { ..score, mismatches: area - score.mismatches })
 }
 

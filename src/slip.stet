@@ -2,7 +2,7 @@
 must not panic
 
 import ./grid { Grid }
-import ./picture { Picture }
+import ./picture { Picture, word_bit }
 import ./scene { Point, Scene, Shape, subpixels }
 
 pub table Slip | meaning: Str {
@@ -97,15 +97,36 @@ pub fn spoil(edit canvas: Picture, slip: Slip?) {
 
   var spoiled = Picture(canvas.width, canvas.height)
   for y in 0..canvas.height {
-    for x in 0..canvas.width by 64 { spoiled.store(x, y, shown_word(canvas, slip, x, y)) }
+    invariant is_spoiled_up_to(spoiled, canvas, slip, 0, y)
+
+    for x in 0..canvas.width by 64 {
+      invariant is_spoiled_up_to(spoiled, canvas, slip, x, y)
+
+      spoiled.store(x, y, shown_word(canvas, slip, x, y))
+    }
   }
 
   canvas = spoiled
 }
 
+// Whether the pixels before (x, y), in reading order, are what the slip makes of `drawn`.
+spec fn is_spoiled_up_to(spoiled: Picture, drawn: Picture, slip: Slip?, x: Int, y: Int) -> Bool {
+  spoiled.has_size_of(drawn) and every row in 0..drawn.height {
+    every column in 0..drawn.width {
+      if row < y or row == y and column < x {
+        spoiled.has(column, row) == is_shown(drawn, slip, column, row, (a, b) => drawn.has(a, b))
+      }
+    }
+  }
+}
+
 // Returns what the slip makes of the 64 pixels that start at (x, y).
 inline fn shown_word(canvas: Picture, slip: Slip?, x: Int, y: Int) -> u64 {
   require 0 <= x < canvas.width, x % 64 == 0, 0 <= y < canvas.height
+
+  claim every column in x..min(x + 64, canvas.width) {
+    word_bit(result, column - x) == is_shown(canvas, slip, column, y, (a, b) => canvas.has(a, b))
+  }
 
   (last_column, last_row) = (canvas.width - 1, canvas.height - 1)
   match slip {

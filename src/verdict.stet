@@ -84,7 +84,8 @@ pub fn decide(
     }
   }
 
-  claim result.slipped.size == 0 or are_best_slips(result.slipped, scenes, pictures, permitted)
+  claim result.slipped.size == 0
+    or are_best_slips(result.slipped, Slip.all.size, scenes, pictures, permitted)
   claim if result.outcome is :passed(_) { result.slipped.size == 0 }
 
   // A failure with a slip is shown against the first tie, without its slip if that explains it all.
@@ -191,9 +192,11 @@ fn closest_fits(
   (best, closest_permitted)
 }
 
-// Whether these are, in order, just the slips that get the fewest pixels wrong, each with its fits.
+// Whether these are, in order and each with its fits, just those of the first `count` slips that
+// get the fewest pixels wrong.
 spec fn are_best_slips(
   slipped: [SlipFit],
+  count: Int,
   scenes: [Scene],
   pictures: [Picture],
   permitted: Family,
@@ -203,7 +206,8 @@ spec fn are_best_slips(
   fewest = slipped[0].best.mismatches
   (every i in 1..slipped.size { Int(slipped[i - 1].slip) < Int(slipped[i].slip) })
     and (every fit in slipped {
-      fit.best.mismatches == fewest
+      Int(fit.slip) < count
+        and fit.best.mismatches == fewest
         and is_closest(fit.best, scenes, pictures, fit.slip, _ => true)
         and is_closest(
           fit.closest_permitted,
@@ -214,7 +218,8 @@ spec fn are_best_slips(
         )
     })
     and every slip: Slip {
-      (any fit in slipped { fit.slip == slip })
+      Int(slip) >= count
+        or (any fit in slipped { fit.slip == slip })
         or every convention: Convention { true_score(scenes, pictures, convention, slip) > fewest }
     }
 }
@@ -237,19 +242,29 @@ fn best_slips(
     }
   }
 
-  claim result.size == 0 or are_best_slips(result, scenes, pictures, permitted)
+  claim result.size == 0 or are_best_slips(result, Slip.all.size, scenes, pictures, permitted)
 
   if slip_scores.is_empty() { return [] }
 
-  all_fits = Slip.all.map(slip => {
+  var tied = List<SlipFit>()
+  for done, slip in Slip.all {
+    invariant if done == 0 {
+      tied.size == 0
+    } else {
+      tied.size > 0 and are_best_slips(tied, done, scenes, pictures, permitted)
+    }
+
     (best, closest_permitted) =
       closest_fits(scenes, pictures, slip, slip_scores[Int(slip)], permitted)
-    SlipFit { slip, best, closest_permitted }
-  })
+    if tied.size > 0 and best.mismatches < tied[0].best.mismatches { tied.clear() }
+    if tied.is_empty() or best.mismatches == tied[0].best.mismatches {
+      tied.push(SlipFit { slip, best, closest_permitted })
+    }
+  }
 
-  lowest = all_fits.min_by(fit => fit.best.mismatches) else panic("there's a fit for each slip")
-  if not lowest.best.is_far_better_than(unslipped) { return [] }
-  all_fits.filter(fit => fit.best.mismatches == lowest.best.mismatches)
+  prove true_score(scenes, pictures, tied[0].best.conventions[0], tied[0].slip)
+    == tied[0].best.mismatches
+  if tied[0].best.is_far_better_than(unslipped) { tied } else { [] }
 }
 
 // Whether this is one of the ties, and none comes before it. Those with permitted conventions come

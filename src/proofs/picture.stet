@@ -141,3 +141,21 @@ proof fn bit_is_pixel(a: Picture, y: Int, word: Int, k: Int) {
 proof fn same_bits(a: u64, b: u64) {
   claim if every k in 0..64 { word_bit(a, k) == word_bit(b, k) } { a == b } by bits
 }
+
+// If two pictures differ in every pixel, just one of them is wrong in each.
+pub proof fn opposites_share_the_pixels(a: Picture, b: Picture, submitted: Picture, rows: Int) {
+  require a.has_size_of(b), 0 <= rows <= a.height
+  require every y in 0..a.height {
+    every x in 0..a.width { a.has(x, y) != b.has(x, y) }
+  }
+
+  claim wrong_in_rows(a, submitted, rows) + wrong_in_rows(b, submitted, rows) == a.width * rows
+
+  if rows > 0 {
+    opposites_share_the_pixels(a, b, submitted, rows - 1)
+    prove every columns in 0..a.width + 1 {
+      wrong_in_row(a, submitted, rows - 1, columns) + wrong_in_row(b, submitted, rows - 1, columns)
+        == columns
+    }
+  }
+}

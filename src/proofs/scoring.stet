@@ -199,3 +199,27 @@ proof fn no_wrong_scenes(
     )
   }
 }
+
+proof fn inverting_swaps_right_and_wrong(
+  scenes: [Scene],
+  pictures: [Picture],
+  convention: Convention,
+  count: Int,
+) {
+  require fits(pictures, scenes), 0 <= count <= scenes.size
+
+  claim wrong_in_scenes(scenes, pictures, convention, :inverted, count)
+      + wrong_in_scenes(scenes, pictures, convention, none, count)
+    == scenes[..count].sum(scene => scene.width * scene.height)
+
+  if count > 0 {
+    last = count - 1
+    inverting_swaps_right_and_wrong(scenes, pictures, convention, last)
+    picture.opposites_share_the_pixels(
+      reference.draw(scenes[last], convention, :inverted),
+      reference.draw(scenes[last], convention, none),
+      pictures[last],
+      scenes[last].height,
+    )
+  }
+}
