@@ -27,8 +27,6 @@ proof fn lowest_score_is_closest(
       and fit.conventions.has(convention) == (is_candidate(convention) and score == fit.mismatches)
   } by {
     is_listed(convention)
-    at = conventions.find(convention) else 0
-    prove scores[at].convention == convention
   }
 }
 
