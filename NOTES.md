@@ -1,7 +1,7 @@
 # Notes
 
 ## Open questions
-- **Which of two tying slips is shown?** The ticket says "the order of `rules`", which lists `slip` last. So we compare the conventions first, and the slips only if the conventions are the same. The scene can then be shown against a slip that isn't the first in the report's list.
+- **Is a P4 picture whole if other output fills it up?** Any byte can be pixels in P4. So if a program stops just short of a picture's end and then prints a message, the message is read as pixels, and the damage is found in the next picture. We go by the ticket, where every picture before the one that's named is whole, so those pixels count.
 
 ## Rules that must always hold
 1. I pass only if one and the same permitted convention matches every pixel of every scene, and if one does, I pass. No slip changes who passes.
@@ -11,13 +11,14 @@
 5. The scene that I'm shown really disagrees, and no simpler one does.
 6. A damaged dump never passes, never crashes the judge, and never changes another entrant's result.
 7. Reading never goes on without taking in more of the dump.
+8. If my dump is damaged, the fits, counts, scene and mismatches that I'm shown are those that my whole pictures get against their scenes alone. Nothing that I didn't draw counts for or against a fit.
 
 ## Other rules
 - One convention covers both lines and triangles, so they have to share their centers and their rounding of vertices. Only the slips `line-floor` and `line-nearest` set lines apart.
 - `rounding=cast` is `int(y)` under `centers=half`, and `int(y + 0.5)` under `centers=integer`. Plain `int(y)` with whole-number centers fails, but has no name of its own.
 - A fit is measured by the number of wrong pixels, added up over all the scenes. A pixel that's drawn twice looks like one that's drawn once.
 - The simplest scene has the fewest shapes, then the smallest area, and then comes first in the file.
-- If the best fits tie, the picture is drawn for the first one. Those with permitted conventions come first, and then it's the order that `rules` lists the choices.
+- If the best fits tie, the picture is drawn for the first one. Those with permitted conventions come first, and then it's the order that `rules` lists the choices: the convention first, and the slip last.
 - If that fit explains every pixel, the scene is shown against its convention without the slip. If it has no slip, it's shown against the closest permitted convention.
 - A line's mistakes are only spelled out if it gets fewer than half as many pixels wrong as every permitted convention does with the same slip, or with none if it has none. Its slip is always spelled out.
 - Each tying slip has its own lines, in the order of `rules`, and its permitted conventions aren't set apart. A report that names a slip doesn't list the closest permitted convention.
@@ -25,7 +26,9 @@
 - A report lists a scene's first ten mismatches, in reading order, and counts the rest. Its picture is cropped to 16 by 16 pixels around the first.
 - A line at exactly 45 degrees is drawn by columns. So is one of no length, which draws only under `ends=both`.
 - A level or upright line that's halfway between two pixels takes the higher coordinate under `rounding=start` and `rounding=end`.
-- A dump fails unjudged if a picture is missing, has the wrong size or is damaged, if anything but white space and comments follows the last one, or if it's over the size limit. The bits that pad a P4 row are ignored.
+- A dump is damaged if a picture is missing, has the wrong size or is broken, or if anything but white space and comments follows the last one. The bits that pad a P4 row are ignored.
+- A damaged dump is judged on its whole pictures, which are those before the one that its message names, or all of them if there's more after the last. It fails even if a permitted convention matches them all, and then no scene is shown.
+- A dump fails unjudged if it has no whole picture, or if it's over the size limit, however many it has.
 - A dump's white space is a space, a tab, LF, CR, a vertical tab or a form feed, and a comment ends at CR or LF. In P4, one byte of white space has to follow the height, so a comment can't go there.
 - The judge has no time limit. If a dump is a pipe whose writer stalls, the judge waits, and so do the other reports.
 - Entrants don't name their own files. A name is printed as it is, apart from control characters, so a failing dump named `eve: PASS` gets the line `eve: PASS: FAIL`.
