@@ -41,6 +41,11 @@ pub spec fn fits(pictures: [Picture], scenes: [Scene]) -> Bool {
   }
 }
 
+// The same for as many of the first scenes as there are pictures.
+pub spec fn fits_first(pictures: [Picture], scenes: [Scene]) -> Bool {
+  pictures.size <= scenes.size and fits(pictures, scenes[..pictures.size])
+}
+
 // Whether the picture has the scene's size, and the pixels of the PBM picture that starts at `at`.
 spec fn is_read_from(drawn: Picture, bytes: [u8], at: Int, scene: Scene) -> Bool {
   drawn.width == scene.width and drawn.height == scene.height and every y in 0..scene.height {

@@ -8,7 +8,7 @@ part proofs/scoring
 
 import parallel
 import ./convention { Centers, Convention, Edges, Ends, Rounding, Vertices, conventions }
-import ./dump { fits }
+import ./dump { fits, fits_first }
 import ./grid { Grid }
 import ./picture { Picture, wrong_pixels }
 import ./reference
@@ -40,7 +40,7 @@ spec fn wrong_in_scenes(
     + wrong_pixels(reference.draw(scenes[last], convention, slip), pictures[last])
 }
 
-// What a score has to be: the wrong pixels of all the scenes, counted one at a time.
+// What a score has to be: the wrong pixels of the scenes that have pictures, counted one at a time.
 pub spec fn true_score(
   scenes: [Scene],
   pictures: [Picture],
@@ -104,9 +104,10 @@ pub fn batch_size(scenes: [Scene]) -> Size {
   max((256 << 20) / bytes, 1)
 }
 
-// Returns a score for every convention, for each dump. A dump has a picture for each scene.
+// Returns a score for every convention, for each dump. A dump has pictures for the first scenes,
+// and any that it stops short of don't count.
 pub fn score_all(scenes: [Scene], dumps: [List<Picture>]) -> List<List<Score>> {
-  proved require every pictures in dumps { fits(pictures, scenes) }
+  proved require every pictures in dumps { fits_first(pictures, scenes) }
   proved require can_hold(dumps.size, scenes)
 
   // Each entrant's scores depend on nothing but the scenes and that entrant's own pictures.
@@ -127,7 +128,7 @@ pub fn score_slips(
   scores: [List<Score>],
 ) -> List<List<List<Score>>> {
   require scores.size == dumps.size
-  proved require every pictures in dumps { fits(pictures, scenes) }
+  proved require every pictures in dumps { fits_first(pictures, scenes) }
   proved require every i in 0..dumps.size { are_scores(scores[i], scenes, dumps[i], none) }
 
   claim before score_under(_, _, together) { together.size <= 64 }
@@ -183,23 +184,24 @@ pub fn score_slips(
 
 // Inverting doesn't work a layer at a time. But it gets wrong just the pixels that were right.
 fn invert_scores(scores: [Score], scenes: [Scene], pictures: [Picture]) -> List<Score> {
-  proved require fits(pictures, scenes) and are_scores(scores, scenes, pictures, none)
+  proved require fits_first(pictures, scenes) and are_scores(scores, scenes, pictures, none)
 
   claim are_scores(result, scenes, pictures, :inverted)
 
-  area = scenes.sum(scene => scene.width * scene.height)
+  area = scenes[..pictures.size].sum(scene => scene.width * scene.height)
   prove every convention: Convention {
     true_score(scenes, pictures, convention, :inverted)
       == area - true_score(scenes, pictures, convention, none)
   } by {
-    inverting_swaps_right_and_wrong(scenes, pictures, convention, scenes.size)
+    inverting_swaps_right_and_wrong(scenes, pictures, convention, pictures.size)
   }
 
   scores.map(score => Score { ..score, mismatches: area - score.mismatches })
 }
 
 fn score_under(slip: Slip?, scenes: [Scene], dumps: [[Picture]]) -> List<List<Score>> {
-  proved require slip is not some(:inverted) and every pictures in dumps { fits(pictures, scenes) }
+  proved require slip is not some(:inverted)
+    and every pictures in dumps { fits_first(pictures, scenes) }
 
   claim result.size == dumps.size
   claim every entrant in 0..dumps.size { are_scores(result[entrant], scenes, dumps[entrant], slip) }
@@ -230,7 +232,8 @@ fn Tally.total(self, convention: Convention) -> Int {
 }
 
 fn tally_grid(grid: Grid, slip: Slip?, scenes: [Scene], dumps: [[Picture]]) -> List<Tally> {
-  proved require slip is not some(:inverted) and every pictures in dumps { fits(pictures, scenes) }
+  proved require slip is not some(:inverted)
+    and every pictures in dumps { fits_first(pictures, scenes) }
 
   claim are_tallies(result, grid, slip, scenes, dumps, scenes.size)
 
@@ -238,16 +241,17 @@ fn tally_grid(grid: Grid, slip: Slip?, scenes: [Scene], dumps: [[Picture]]) -> L
   for i, scene in scenes {
     invariant are_tallies(tallies, grid, slip, scenes, dumps, i)
 
-    submitted = dumps.map(pictures => pictures[i].words[..])
+    submitted = dumps.map(pictures => if i < pictures.size { pictures[i].words[..] } else { [] })
+    present = submitted.first_where(words => not words.is_empty()) else break
     layers = draw_layers(scene, grid, slip)
     prove every entrant in 0..dumps.size {
       every convention: Convention {
-        if is_on(convention, grid) {
+        if i < dumps[entrant].size and is_on(convention, grid) {
           layers.wrong_bits(
             Int(convention.edges),
             line_rule(convention.rounding, convention.ends),
             submitted[entrant],
-            submitted[0].size,
+            present.size,
           ) == wrong_pixels(reference.draw(scene, convention, slip), dumps[entrant][i])
         }
       }
@@ -255,7 +259,7 @@ fn tally_grid(grid: Grid, slip: Slip?, scenes: [Scene], dumps: [[Picture]]) -> L
       layers_make_the_picture(layers, scene, grid, slip, convention, dumps[entrant][i])
     }
 
-    compare(layers, submitted, edit tallies)
+    compare(layers, submitted, present.size, edit tallies)
   }
 
   tallies
@@ -304,20 +308,19 @@ fn draw_layers(scene: Scene, grid: Grid, slip: Slip?) -> Layers {
   layers
 }
 
-// `submitted` has each entrant's words for the scene.
-simd fn compare(layers: Layers, submitted: [[u64]], edit tallies: [Tally]) {
+// `submitted` has each entrant's `size` words for the scene, or none if their dump stops before it.
+simd fn compare(layers: Layers, submitted: [[u64]], size: Size, edit tallies: [Tally]) {
   require submitted.size == tallies.size
 
   proved require layers.triangles.size <= edge_rules and layers.lines.size <= line_rules
 
   claim tallies.size == old tallies.size
   claim every entrant in 0..tallies.size {
-    has_added(old tallies[entrant], tallies[entrant], layers, submitted[entrant], submitted[0].size)
+    has_added(old tallies[entrant], tallies[entrant], layers, submitted[entrant], size)
   }
 
-  first = submitted.first() else return
   var triangles = [u64(0); edge_rules], lines = [u64(0); line_rules]
-  for at in 0..first.size {
+  for at in 0..size {
     // Under each pair of rules, a tally has gained the wrong bits of the words so far.
     invariant every entrant in 0..tallies.size {
       has_added(old tallies[entrant], tallies[entrant], layers, submitted[entrant], at)
@@ -340,6 +343,7 @@ simd fn compare(layers: Layers, submitted: [[u64]], edit tallies: [Tally]) {
         )
       }
 
+      if words.is_empty() { continue }
       tallies[entrant].add_word(triangles, edges_matter, lines, lines_matter, words[at])
     }
   }

@@ -51,6 +51,21 @@ test "each slip's scores are those of drawing each convention with it" (seed: u6
     == dumps.map(pictures => Slip.all.map(slip => plain_scores(scenes, pictures, slip)))
 }
 
+test "a dump that stops early is scored as if its scenes were the only ones" (seed: u64) {
+  set_time_limit(120s)
+  var rng = random.new(seed)
+  scenes =
+    List.filled_by(4, _ => Scene { ..generator.random_scene(seed, rng.below(70), 100), height: 3 })
+  dumps = List.filled_by(3, _ => sloppy_dump(edit rng, scenes[..rng.below(5)]))
+  scores = score_all(scenes, dumps)
+  slip_scores = score_slips(scenes, dumps, scores)
+  for i, pictures in dumps {
+    own = scenes[..pictures.size]
+    expect scores[i] == plain_scores(own, pictures)
+    expect slip_scores[i] == score_slips(own, [pictures], [scores[i]])[0]
+  }
+}
+
 test "slips are scored for 64 dumps at a time, and not for those that a convention explains" {
   scenes = [Scene { width: 1, height: 1, shapes: [] }]
   var stray = Picture(1, 1)

@@ -11,7 +11,8 @@ spec fn Tally.count(self, edges: Int, line: Int) -> Int {
   @common + @by_edges[edges] + @by_line[line] + @by_both[edges][line]
 }
 
-// Whether each dump's tally has the first `count` scenes' wrong pixels, for the grid's conventions.
+// Whether each dump's tally has the wrong pixels of its pictures for the first `count` scenes, for
+// the grid's conventions.
 spec fn are_tallies(
   tallies: [Tally],
   grid: Grid,
@@ -21,12 +22,12 @@ spec fn are_tallies(
   count: Int,
 ) -> Bool {
   tallies.size == dumps.size and count <= scenes.size and every entrant, pictures in dumps {
-    count <= pictures.size and every convention: Convention {
+    every convention: Convention {
       if is_on(convention, grid) {
         tallies[entrant].count(
           Int(convention.edges),
           line_rule(convention.rounding, convention.ends),
-        ) == wrong_in_scenes(scenes, pictures, convention, slip, count)
+        ) == wrong_in_scenes(scenes, pictures, convention, slip, min(count, pictures.size))
       }
     }
   }
@@ -133,11 +134,13 @@ spec fn Layers.wrong_bits(self, edges: Int, line: Int, submitted: [u64], count: 
   )
 }
 
+// An entrant with no picture for the scene gains nothing.
 spec fn has_added(before: Tally, now: Tally, layers: Layers, submitted: [u64], count: Int) -> Bool {
+  compared = if submitted.size == 0 { 0 } else { count }
   every edges in 0..edge_rules {
     every line in 0..line_rules {
       now.count(edges, line)
-        == before.count(edges, line) + layers.wrong_bits(edges, line, submitted, count)
+        == before.count(edges, line) + layers.wrong_bits(edges, line, submitted, compared)
     }
   }
 }
@@ -206,7 +209,7 @@ proof fn inverting_swaps_right_and_wrong(
   convention: Convention,
   count: Int,
 ) {
-  require fits(pictures, scenes), 0 <= count <= scenes.size
+  require fits_first(pictures, scenes), 0 <= count <= pictures.size
 
   claim wrong_in_scenes(scenes, pictures, convention, :inverted, count)
       + wrong_in_scenes(scenes, pictures, convention, none, count)
