@@ -34,6 +34,9 @@ pub Damage is Shown {
   }
 }
 
+// The whole pictures that come before any damage.
+pub data Dump { pictures: List<Picture>, damage: Damage? }
+
 // Whether there's one picture for each scene, of that scene's size.
 pub spec fn fits(pictures: [Picture], scenes: [Scene]) -> Bool {
   pictures.size == scenes.size and every i in 0..scenes.size {
@@ -53,10 +56,11 @@ spec fn is_read_from(drawn: Picture, bytes: [u8], at: Int, scene: Scene) -> Bool
   }
 }
 
-// Whether these are the pictures that a dump's bytes give for the scenes.
+// Whether a dump's bytes start with these pictures for the first scenes, each of them whole.
 pub spec fn spells(bytes: [u8], scenes: [Scene], pictures: [Picture]) -> Bool {
-  pictures.size == scenes.size and every i in 0..scenes.size {
-    is_read_from(pictures[i], bytes, pbm.picture_start(bytes, scenes, i), scenes[i])
+  pictures.size <= scenes.size and every i in 0..pictures.size {
+    start = pbm.picture_start(bytes, scenes, i)
+    pbm.has_picture(bytes, start, scenes[i]) and is_read_from(pictures[i], bytes, start, scenes[i])
   }
 }
 
@@ -72,15 +76,27 @@ spec fn is_same_file(a: io.Reader, b: io.Reader) -> Bool { a.name == b.name and 
 pub spec fn room_left(input: io.Reader) -> Int { Size.largest() - input.position() }
 
 // Reads a dump as it arrives, and keeps nothing but its pictures.
-pub fn parse(edit input: io.Reader, scenes: [Scene]) -> List<Picture> fails Damage | io.Error {
+pub fn parse(edit input: io.Reader, scenes: [Scene]) -> Dump fails io.Error {
   require scenes.size > 0
   proved require input.position() == 0
 
   claim never uses files except [io.Reader.fill]
-  claim if succeeds { fits(result, scenes) }
+  claim if succeeds { fits_first(result.pictures, scenes) }
+  claim if succeeds and result.damage is none { fits(result.pictures, scenes) }
+
+  // The pictures are those before the one that the damage names, or all if there's more after them.
+  claim if succeeds and result.damage is some(damage) {
+    result.pictures.size == if damage.problem is :extra { scenes.size } else { damage.scene }
+  }
+
+  // They're the ones that the bytes give, up to the first that isn't whole.
   claim every bytes: List<u8> {
-    if has_bytes(old input, bytes) and not fails io.Error(_) {
-      succeeds == pbm.is_whole_dump(bytes, scenes) and if succeeds { spells(bytes, scenes, result) }
+    if has_bytes(old input, bytes) and succeeds {
+      next = result.pictures.size
+      (result.damage is none) == pbm.is_whole_dump(bytes, scenes)
+        and spells(bytes, scenes, result.pictures)
+        and (next == scenes.size
+          or not pbm.has_picture(bytes, pbm.picture_start(bytes, scenes, next), scenes[next]))
     }
   }
 
@@ -90,25 +106,23 @@ pub fn parse(edit input: io.Reader, scenes: [Scene]) -> List<Picture> fails Dama
     invariant every bytes: List<u8> {
       if has_bytes(old input, bytes) {
         pbm.blanks_end(bytes, input.position()) == pbm.picture_start(bytes, scenes, i)
-          and every k in 0..i {
-            pbm.has_picture(bytes, pbm.picture_start(bytes, scenes, k), scenes[k])
-              and is_read_from(pictures[k], bytes, pbm.picture_start(bytes, scenes, k), scenes[k])
-          }
+          and spells(bytes, scenes, pictures)
       }
     }
 
     drawn = read_picture(edit input, scene) catch Problem(problem) {
-      fail Damage { scene: i, offset: input.position(), problem }
+      return Dump { pictures, damage: Damage { scene: i, offset: input.position(), problem } }
     }
 
     pictures.push(drawn)
   }
 
   if skip_blanks(edit input) is not none {
-    fail Damage { scene: scenes.size - 1, offset: input.position(), problem: :extra }
+    damage = Damage { scene: scenes.size - 1, offset: input.position(), problem: :extra }
+    return Dump { pictures, damage }
   }
 
-  pictures
+  Dump { pictures, damage: none }
 }
 
 const spaces = ascii_set(" \t\n\u{b}\u{c}\r")

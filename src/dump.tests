@@ -3,10 +3,17 @@ import ./art { from_art }
 
 with Fs, Disk, FileInfo, FileControl = FakeDisk.new()
 
-fn parse_bytes(bytes: [u8], scenes: [Scene]) -> List<Picture> {
+fn read_dump(bytes: [u8], scenes: [Scene]) -> Dump {
   Fs.files["dump"] = copy bytes
   var input = io.reader("dump")
   parse(edit input, scenes)
+}
+
+// Returns the pictures of a dump that has to be undamaged.
+fn parse_bytes(bytes: [u8], scenes: [Scene]) -> List<Picture> {
+  parsed = read_dump(bytes, scenes)
+  expect parsed.damage is none
+  parsed.pictures
 }
 
 fn canvases(sizes: [(Int, Int)]) -> List<Scene> {
@@ -47,8 +54,8 @@ test "a width that overflows is refused, and one with any number of leading zero
 }
 
 fn complaint(text: Str) -> Text {
-  _ = parse_bytes(text, canvases([(2, 1), (1, 1)])) catch Damage(damage) { return "{damage}" }
-  "accepted"
+  damage = read_dump(text, canvases([(2, 1), (1, 1)])).damage else return "accepted"
+  "{damage}"
 }
 
 test complaint {
@@ -68,6 +75,28 @@ test complaint {
 test "a comment that ends at CR doesn't hide the pixels after it" {
   expect complaint("P1 2 1 10 P1 1 1 1#\r1")
     == "there's more after picture 2, which should be the last (at byte 20)"
+}
+
+fn whole_pictures(text: Str) -> List<Picture> {
+  read_dump(text, canvases([(2, 1), (1, 1), (1, 1)])).pictures
+}
+
+test "the pictures before the damage are kept, and none after it, even if it looks sound" {
+  broken = each("", "P1 1 1", "P1 1 1 x", "P1 2 1 11", "P2 1 1 1", "P4 1 1", "oops")
+  rest = if broken is "" | "P4 1 1" { "" } else { " P1 1 1 1" }
+  expect whole_pictures("P1 2 1 10 {broken}{rest}") == [from_art("#.")]
+}
+
+test "if there's more after the last picture, they're all whole" {
+  expect whole_pictures("P1 2 1 10 P1 1 1 0 P1 1 1 1{each("1", " P1 1 1 0", "done in 3 ms")}")
+    == [from_art("#."), from_art("."), from_art("#")]
+}
+
+test "a dump that's cut off keeps each picture whose last pixel came" {
+  text = "P1 2 1 10\nP4 1 1\n@P1 1 1 1"
+  size = each(0..=text.size)
+  count = [9, 18, 26].count(end => end <= size)
+  expect whole_pictures(text[..size]) == [from_art("#."), from_art("."), from_art("#")][..count]
 }
 
 type Width = Int where 1 <= it <= 200

@@ -9,7 +9,7 @@ import io
 import printf
 import system
 import ./convention { Axis, Convention }
-import ./dump
+import ./dump { Damage, Dump }
 import ./family { Family }
 import ./generator
 import ./picture { Picture, Side }
@@ -132,7 +132,7 @@ fn read_scenes(file: cli.FileOrDash) -> List<Scene> {
 }
 
 // A dump that's been read is at this position in the list of those that are scored.
-type Entry = scored(Size) | damaged(dump.Damage) | too_large | unreadable(io.Error)
+type Entry = scored(Size) | damaged(Damage) | too_large | unreadable(io.Error)
 
 // Whether there have been `count` verdicts, and each of them was a pass.
 spec fn have_all_passed(count: Int) -> Bool {
@@ -219,18 +219,18 @@ fn max_dump_bytes(scenes: [Scene]) -> Size {
 fn read_entry(file: cli.File, scenes: [Scene], edit dumps: List<List<Picture>>) -> Entry {
   limit = max_dump_bytes(scenes)
   var input = io.open(file.path()).into_reader(max_bytes: limit + 1)
-  pictures = dump.parse(edit input, scenes) catch dump.Damage(damage) {
+  Dump { pictures, damage } = dump.parse(edit input, scenes)
+  if damage is not none {
     // The rest is only counted, to tell a runaway from a dump that's merely damaged.
     while input.fill(1) > 0 {
       decreases dump.room_left(input)
 
       input.skip(input.buffered().size)
     }
-
-    return if input.position() > limit { :too_large } else { :damaged(damage) }
   }
 
   if input.position() > limit { return :too_large }
+  if damage is some(found) { return :damaged(found) }
   dumps.push(pictures)
   :scored(dumps.size - 1)
 }
