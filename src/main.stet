@@ -131,8 +131,8 @@ fn read_scenes(file: cli.FileOrDash) -> List<Scene> {
   scene.parse(text) catch e { fail Trouble { message: "{file.text()}: {e}" } }
 }
 
-// A dump that's been read is at this position in the list of those that are scored.
-type Entry = scored(Size) | damaged(Damage) | too_large | unreadable(io.Error)
+// A dump that has a whole picture is at this position in the list of those that are scored.
+type Entry = scored(Size, Damage?) | no_pictures(Damage) | too_large | unreadable(io.Error)
 
 // Whether there have been `count` verdicts, and each of them was a pass.
 spec fn have_all_passed(count: Int) -> Bool {
@@ -183,18 +183,20 @@ fn judge_batch(scenes: [Scene], files: [cli.File], permitted: Family) -> u8 {
 
     name = printf.replace_control_chars(files[i].text())
     match entry {
-      :scored(at) => {
+      :scored(at, damage) => {
         if not (first <= at < first + slip_scores.size) {
           (first, slip_scores) = (at, scoring.score_slips(scenes, dumps[at..], scores[at..]))
         }
 
-        decided = verdict.decide(scenes, dumps[at], scores[at], slip_scores[at - first], permitted)
-        has_passed = decided.outcome is :passed(_)
+        judged = scenes[..dumps[at].size]
+        decided = verdict.decide(judged, dumps[at], scores[at], slip_scores[at - first], permitted)
+        has_passed = damage is none and decided.outcome is :passed(_)
         Console.print("{name}: {if has_passed { "PASS" } else { "FAIL" }}")
-        Console.print(report.explain(decided, scenes, dumps[at], permitted))
+        if damage is some(found) { Console.print(report.judged_on(judged.size, scenes, found)) }
+        Console.print(report.explain(decided, judged, dumps[at], permitted))
         if not has_passed { code = max(code, failed_code) }
       }
-      :damaged(damage) => {
+      :no_pictures(damage) => {
         Console.print("{name}: FAIL\n  The dump can't be judged: {damage}.\n")
         code = max(code, failed_code)
       }
@@ -230,9 +232,9 @@ fn read_entry(file: cli.File, scenes: [Scene], edit dumps: List<List<Picture>>) 
   }
 
   if input.position() > limit { return :too_large }
-  if damage is some(found) { return :damaged(found) }
+  if damage is some(found) and pictures.is_empty() { return :no_pictures(found) }
   dumps.push(pictures)
-  :scored(dumps.size - 1)
+  :scored(dumps.size - 1, damage)
 }
 
 fn print_rules() {

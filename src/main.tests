@@ -2,8 +2,9 @@
 import random
 import server/scenarios { CommandResult, run_command, write_file }
 import ./convention { conventions }
+import ./damaged_contests
 import ./plain_judge
-import ./slip_contests
+import ./slip_contests { Contest }
 
 const two_scenes = "scene 3 3\ntriangle 0.5 0.5 2.5 0.5 0.5 2.5\nscene 3 1\nline 0.5 0.5 2.5 0.5\n"
 const top_left_dump = "P1\n3 3\n110\n100\n000\nP1\n3 1\n111\n"
@@ -325,13 +326,43 @@ test "in a contest with many slips, each entrant gets the report that they would
   })
 }
 
-test "contests with slips get the reports that the owner asked for" with scenarios {
-  contest = each(slip_contests.contests())
+fn check_reports(contest: Contest) {
   with_tool(() => {
     for (name, contents) in contest.dumps { write_file(name, contents) }
     names = contest.dumps.map(((name, _)) => name).join(" ")
-    expect run_command("judge - {names}", input: contest.scenes)
+    expect run_command("judge - {names} {contest.options}", input: contest.scenes)
       == CommandResult { exit_code: 1, stdout: contest.reports }
+  })
+}
+
+test "contests with slips get the reports that the owner asked for" with scenarios {
+  check_reports(each(slip_contests.contests()))
+}
+
+test "contests with damaged dumps get the reports that the owner asked for" with scenarios {
+  check_reports(each(damaged_contests.contests()))
+}
+
+test "a damaged dump fails, even if a permitted convention matches its whole pictures"
+    with scenarios {
+  (contents, scenes, line) = each(
+    (
+      "P1 1 1 0 done",
+      1,
+      "1 of 1 scene: there's more after picture 1, which should be the last (at byte 9)",
+    ),
+    (
+      "P1 1 1 0\n".repeat(1002),
+      1019,
+      "1,002 of 1,019 scenes: picture 1003 is missing (at byte 9018)",
+    ),
+  )
+  with_tool(() => {
+    write_file("kit", contents)
+    result = run_command("judge - kit", input: "scene 1 1\n".repeat(scenes))
+    expect result.exit_code == 1
+    expect result.stdout.starts_with("kit: FAIL\n  Judged on {line}.\n  Every pixel of ")
+    expect result.stdout.ends_with("    (1680 combinations fit equally well.)\n\n")
   })
 }
 

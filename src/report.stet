@@ -1,12 +1,18 @@
 // Words a verdict for the entrant.
 import ./convention { Axis }
+import ./dump { Damage }
 import ./enlarge
 import ./family { Family, group }
 import ./picture { Picture }
 import ./scene { Scene }
 import ./verdict { Disagreement, Fit, SlipFit, Verdict }
 
-// Returns what follows the line that says PASS or FAIL.
+// Returns the line that says how much of a damaged dump was judged.
+pub fn judged_on(count: Size, scenes: [Scene], damage: Damage) -> Text {
+  "  Judged on {count.with_commas()} of {scenes.size.with_noun("scene", "scenes")}: {damage}."
+}
+
+// Returns the rest of a report, after the lines that say PASS or FAIL and name any damage.
 pub fn explain(verdict: Verdict, scenes: [Scene], pictures: [Picture], permitted: Family) -> Text {
   var text = if verdict.slipped.first() is some(first) {
     heading(first.best, scenes) + list_slips(verdict.slipped, permitted)

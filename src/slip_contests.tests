@@ -1,7 +1,7 @@
 // Contests with slips, and the exact reports that the owner asked for. main.tests runs them.
 import ./generator
 
-pub data Contest { scenes: Text, dumps: List<(Text, Text)>, reports: Text }
+pub data Contest { scenes: Text, dumps: List<(Text, Text)>, reports: Text, options: Text = "" }
 
 pub fn contests() -> List<Contest> {
   [upside_down(), on_top(), stray_pixel(), tied_slips(), half_as_many(), weak_fit()]

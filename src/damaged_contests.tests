@@ -1,0 +1,331 @@
+// Contests with damaged dumps, and the exact reports that the owner asked for. main.tests runs
+// them.
+import ./slip_contests { Contest }
+
+pub fn contests() -> List<Contest> {
+  [
+    missing_picture(),
+    slipped_and_cut_off(),
+    more_after_the_last(),
+    wrong_size(),
+    no_whole_picture(),
+    own_permit(),
+    side_by_side(),
+  ]
+}
+
+const three_scenes = """
+  scene 3 3
+  triangle 0.5 0.5 2.5 0.5 0.5 2.5
+  scene 3 1
+  line 0.5 0.5 2.5 0.5
+  scene 2 2
+  line -3 0.5 1.5 0.5
+  """
+
+// The last picture is missing, and the two before it name the mistake.
+fn missing_picture() -> Contest {
+  ann = "P1\n3 3\n111\n110\n100\nP1\n3 1\n111\n"
+  reports = """
+    ann.pbm: FAIL
+      Judged on 2 of 3 scenes: picture 3 is missing (at byte 30).
+      Every pixel of 2 scenes is explained by:
+        centers=half vertices=exact edges=inclusive rounding=any ends=both (not permitted)
+          edges=inclusive: a triangle owns the centers on all its edges, so neighbors overlap
+        centers=integer vertices=floor,truncate,even edges=inclusive rounding=any ends=both (not permitted)
+          vertices=floor: coordinates are rounded down to whole numbers
+          vertices=truncate: coordinates are rounded toward zero, as a cast to int does
+          vertices=even: coordinates are rounded to whole numbers, with halves going to the even one
+          edges=inclusive: a triangle owns the centers on all its edges, so neighbors overlap
+        (28 combinations fit equally well.)
+      The closest permitted convention, with 3 pixels wrong, is:
+        centers=half vertices=exact edges=top-left,top-right rounding=high,low,start,end,even ends=both
+        (10 combinations fit equally well.)
+
+      Compared with centers=half vertices=exact edges=top-left rounding=high ends=both,
+      the simplest scene that disagrees is number 1:
+        scene 3 3
+        triangle 0.5 0.5 2.5 0.5 0.5 2.5
+
+               0   1   2
+           0 ### ### +++
+             ### ### +++
+           1 ### +++   .
+             ### +++
+           2 +++   .   .
+             +++
+        ### in both   +++ only submitted   --- only expected
+
+        (2, 0): expected 0, submitted 1
+        (1, 1): expected 0, submitted 1
+        (0, 2): expected 0, submitted 1
+
+
+    """
+  Contest { scenes: three_scenes, dumps: [("ann.pbm", ann)], reports }
+}
+
+// A slip is found too.
+fn slipped_and_cut_off() -> Contest {
+  scenes = """
+    scene 2 2
+    triangle 0.25 0.25 1 0.25 0.25 1
+    scene 3 3
+    triangle 0.5 0.5 2.5 0.5 0.5 2.5
+    scene 3 3
+    triangle 2.5 2.5 2.5 0.5 0.5 2.5
+    scene 3 3
+    triangle 0 0 2 0 0 2
+    scene 3 3
+    triangle 2 2 2 0 0 2
+    scene 3 1
+    line 0.5 0.5 2.5 0.5
+    scene 3 1
+    line 0 0 2 0
+    scene 5 3
+    line 0.5 0.5 4.5 2.5
+    """
+  bob = "P1\n2 2\n00\n10\nP1\n3 3\n000\n100\n110\nP1\n3 3\n000\n010\n000\nP1\n3 3\n000\n000\n100\n"
+    + "P1\n3 3\n000\n110\n010\nP1\n3 1\n111\nP1\n3 1\n1"
+  reports = """
+    bob.pbm: FAIL
+      Judged on 6 of 8 scenes: picture 7 has too few pixels (at byte 108).
+      Every pixel of 6 scenes is explained by:
+        centers=half vertices=exact edges=top-left rounding=any ends=both slip=flipped (not permitted)
+          slip=flipped: the rows are in reverse order
+        (7 combinations fit equally well.)
+
+      Compared with centers=half vertices=exact edges=top-left rounding=high ends=both,
+      the simplest scene that disagrees is number 1:
+        scene 2 2
+        triangle 0.25 0.25 1 0.25 0.25 1
+
+               0   1
+           0 ---   .
+             ---
+           1 +++   .
+             +++
+        ### in both   +++ only submitted   --- only expected
+
+        (0, 0): expected 1, submitted 0
+        (0, 1): expected 0, submitted 1
+
+
+    """
+  Contest { scenes, dumps: [("bob.pbm", bob)], reports }
+}
+
+// The entrant prints a timing at the end.
+fn more_after_the_last() -> Contest {
+  scenes = """
+    scene 3 3
+    triangle 0.5 0.5 2.5 0.5 0.5 2.5
+    scene 3 1
+    line 0.5 0.5 2.5 0.5
+    """
+  cy = "P1\n3 3\n110\n100\n000\nP1\n3 1\n010\ndone in 3 ms\n"
+  reports = """
+    cy.pbm: FAIL
+      Judged on 2 of 2 scenes: there's more after picture 2, which should be the last (at byte 30).
+      Every pixel of 2 scenes is explained by:
+        centers=half vertices=exact edges=top-left rounding=any ends=neither (not permitted)
+          ends=neither: a line leaves out both of its endpoints
+        centers=integer vertices=floor,truncate,even edges=top-left rounding=any ends=neither (not permitted)
+          vertices=floor: coordinates are rounded down to whole numbers
+          vertices=truncate: coordinates are rounded toward zero, as a cast to int does
+          vertices=even: coordinates are rounded to whole numbers, with halves going to the even one
+          ends=neither: a line leaves out both of its endpoints
+        (28 combinations fit equally well.)
+      The closest permitted convention, with 1 pixel wrong, is:
+        centers=half vertices=exact edges=top-left rounding=high,low,start,end,even ends=start,end
+        (10 combinations fit equally well.)
+
+      Compared with centers=half vertices=exact edges=top-left rounding=high ends=start,
+      the simplest scene that disagrees is number 2:
+        scene 3 1
+        line 0.5 0.5 2.5 0.5
+
+               0   1   2
+           0 --- ###   .
+             --- ###
+        ### in both   +++ only submitted   --- only expected
+
+        (0, 0): expected 1, submitted 0
+
+
+    """
+  Contest { scenes, dumps: [("cy.pbm", cy)], reports }
+}
+
+// The third picture looks sound, but comes after the damage.
+fn wrong_size() -> Contest {
+  di = "P1\n3 3\n111\n110\n100\nP1\n1 3\n0\n0\n0\nP1\n2 2\n00\n11\n"
+  reports = """
+    di.pbm: FAIL
+      Judged on 1 of 3 scenes: picture 2 is 1 by 3, which isn't its scene's size (at byte 25).
+      Every pixel of 1 scene is explained by:
+        centers=half vertices=exact edges=inclusive rounding=any ends=any (not permitted)
+          edges=inclusive: a triangle owns the centers on all its edges, so neighbors overlap
+        centers=integer vertices=floor,truncate,even edges=inclusive rounding=any ends=any (not permitted)
+          vertices=floor: coordinates are rounded down to whole numbers
+          vertices=truncate: coordinates are rounded toward zero, as a cast to int does
+          vertices=even: coordinates are rounded to whole numbers, with halves going to the even one
+          edges=inclusive: a triangle owns the centers on all its edges, so neighbors overlap
+        (112 combinations fit equally well.)
+      The closest permitted convention, with 3 pixels wrong, is:
+        centers=half vertices=exact edges=top-left,top-right rounding=high,low,start,end,even ends=both,start,end
+        (30 combinations fit equally well.)
+
+      Compared with centers=half vertices=exact edges=top-left rounding=high ends=both,
+      the simplest scene that disagrees is number 1:
+        scene 3 3
+        triangle 0.5 0.5 2.5 0.5 0.5 2.5
+
+               0   1   2
+           0 ### ### +++
+             ### ### +++
+           1 ### +++   .
+             ### +++
+           2 +++   .   .
+             +++
+        ### in both   +++ only submitted   --- only expected
+
+        (2, 0): expected 0, submitted 1
+        (1, 1): expected 0, submitted 1
+        (0, 2): expected 0, submitted 1
+
+
+    """
+  Contest { scenes: three_scenes, dumps: [("di.pbm", di)], reports }
+}
+
+// There's nothing to judge.
+fn no_whole_picture() -> Contest {
+  ed = "P1\n3 3\n111\n11"
+  flo = ""
+  reports = """
+    ed.pbm: FAIL
+      The dump can't be judged: picture 1 has too few pixels (at byte 13).
+
+    flo.pbm: FAIL
+      The dump can't be judged: picture 1 is missing (at byte 0).
+
+
+    """
+  Contest { scenes: three_scenes, dumps: [("ed.pbm", ed), ("flo.pbm", flo)], reports }
+}
+
+// `--permit` holds for a damaged dump too.
+fn own_permit() -> Contest {
+  gus = "P1 3 3 110 100 000 P1 3 1 111 P1 2 2 11 0x"
+  reports = """
+    gus.pbm: FAIL
+      Judged on 2 of 3 scenes: picture 3 has a pixel that isn't 0 or 1 (at byte 41).
+      Every pixel of 2 scenes is explained by:
+        centers=half vertices=exact edges=top-left rounding=any ends=both (not permitted)
+          ends=both: a line includes both of its endpoints
+        centers=integer vertices=floor,truncate,even edges=top-left rounding=any ends=both (not permitted)
+          centers=integer: pixel (x, y) is sampled at (x, y)
+          vertices=floor: coordinates are rounded down to whole numbers
+          vertices=truncate: coordinates are rounded toward zero, as a cast to int does
+          vertices=even: coordinates are rounded to whole numbers, with halves going to the even one
+          ends=both: a line includes both of its endpoints
+        (28 combinations fit equally well.)
+      The closest permitted convention, with 1 pixel wrong, is:
+        centers=half vertices=exact edges=top-left rounding=high,low,start,end,even ends=start
+        (5 combinations fit equally well.)
+
+      Compared with centers=half vertices=exact edges=top-left rounding=high ends=start,
+      the simplest scene that disagrees is number 2:
+        scene 3 1
+        line 0.5 0.5 2.5 0.5
+
+               0   1   2
+           0 ### ### +++
+             ### ### +++
+        ### in both   +++ only submitted   --- only expected
+
+        (2, 0): expected 0, submitted 1
+
+
+    """
+  Contest {
+    scenes: three_scenes,
+    dumps: [("gus.pbm", gus)],
+    reports,
+    options: "--permit 'centers=half ends=start'",
+  }
+}
+
+// Dumps of different lengths are judged together, and the undamaged one passes.
+fn side_by_side() -> Contest {
+  hal = "P1 3 3 110 100 001 P1 3 1 1"
+  ivy = "P1\n3 3\n110\n100\n000\nP1\n3 1\n111\nP1\n2 2\n11\n00\n"
+  jo = "P1 3 3 110 100 000 P1 3 1 000 Segmentation fault\n"
+  reports = """
+    hal.pbm: FAIL
+      Judged on 1 of 3 scenes: picture 2 has too few pixels (at byte 27).
+      No convention explains every pixel. The best fit, with 1 pixel wrong, is:
+        centers=half vertices=exact edges=top-left rounding=high,low,start,end,even ends=both,start,end
+        centers=half vertices=exact edges=top-left rounding=high,low,start,end,even ends=neither (not permitted)
+        centers=half vertices=exact edges=top-left rounding=floor,cast ends=any (not permitted)
+        centers=half vertices=floor,truncate,even edges=top-right,bottom-right,inclusive rounding=any ends=any (not permitted)
+        centers=integer vertices=floor,truncate,even edges=top-left rounding=any ends=any (not permitted)
+        (364 combinations fit equally well.)
+
+      Compared with centers=half vertices=exact edges=top-left rounding=high ends=both,
+      the simplest scene that disagrees is number 1:
+        scene 3 3
+        triangle 0.5 0.5 2.5 0.5 0.5 2.5
+
+               0   1   2
+           0 ### ###   .
+             ### ###
+           1 ###   .   .
+             ###
+           2   .   . +++
+                     +++
+        ### in both   +++ only submitted   --- only expected
+
+        (2, 2): expected 0, submitted 1
+
+    ivy.pbm: PASS
+      Every pixel of 3 scenes is explained by:
+        centers=half vertices=exact edges=top-left rounding=high,low,start,end,even ends=both
+        centers=half vertices=exact edges=top-left rounding=floor,cast ends=both (not permitted)
+        centers=integer vertices=floor,truncate,even edges=top-left rounding=any ends=both (not permitted)
+        (28 combinations fit equally well.)
+
+    jo.pbm: FAIL
+      Judged on 2 of 3 scenes: picture 3 doesn't begin with P1 or P4, a width and a height (at byte 30).
+      Every pixel of 2 scenes is explained by:
+        centers=half vertices=floor,truncate,even edges=top-right,bottom-right,inclusive rounding=low,floor ends=any (not permitted)
+          vertices=floor: coordinates are rounded down to whole numbers
+          vertices=truncate: coordinates are rounded toward zero, as a cast to int does
+          vertices=even: coordinates are rounded to whole numbers, with halves going to the even one
+        (72 combinations fit equally well.)
+      The closest permitted convention, with 2 pixels wrong, is:
+        centers=half vertices=exact edges=top-left rounding=high,low,start,end,even ends=start,end
+        (10 combinations fit equally well.)
+
+      Compared with centers=half vertices=exact edges=top-left rounding=high ends=start,
+      the simplest scene that disagrees is number 2:
+        scene 3 1
+        line 0.5 0.5 2.5 0.5
+
+               0   1   2
+           0 --- ---   .
+             --- ---
+        ### in both   +++ only submitted   --- only expected
+
+        (0, 0): expected 1, submitted 0
+        (1, 0): expected 1, submitted 0
+
+
+    """
+  Contest {
+    scenes: three_scenes,
+    dumps: [("hal.pbm", hal), ("ivy.pbm", ivy), ("jo.pbm", jo)],
+    reports,
+  }
+}
