@@ -422,6 +422,54 @@ test "a contest's reports are those of a plain judge" (seed: u64) with scenarios
   with_tool(() => check_contest(scenes, dumps, permit))
 }
 
+// Returns a dump that's damaged after its first `count` pictures, and the message for that.
+fn damage_after(edit rng: random.Rng, pictures: [Picture], count: Int) -> (Text, Text) {
+  whole = pictures[..count].map(drawn => dump.write(drawn)).join("")
+  if count == pictures.size {
+    more = "there's more after picture {count}, which should be the last (at byte {whole.size})"
+    return ("{whole}done in 3 ms\n", more)
+  }
+
+  name = "picture {count + 1}"
+  if rng.chance(0.3) { return (whole, "{name} is missing (at byte {whole.size})") }
+
+  // The next picture's last pixel is spoiled, and sound pictures follow it.
+  start = (whole + dump.write(pictures[count])).trim_end()
+  at = start.size - 1
+  rest = pictures[count + 1..].map(drawn => dump.write(drawn)).join("")
+  ("{start[..at]}x\n{rest}", "{name} has a pixel that isn't 0 or 1 (at byte {at})")
+}
+
+test "damaged dumps get a plain judge's reports on their whole pictures" (seed: u64)
+    with scenarios {
+  set_time_limit(120s)
+  var rng = random.new(seed)
+  permit = ["centers=any", "edges=inclusive", "ends=neither,end"][rng.below(3)]
+  permitted = Family.standard().amended(permit).members()
+  scenes = List.filled_by(3, _ => generator.random_scene(seed, rng.below(70), 4))
+  dumps = [
+    any_dump(edit rng, scenes, conventions),
+    any_dump(edit rng, scenes, permitted),
+    any_dump(edit rng, scenes, conventions, rng.choice(Slip.all)),
+  ]
+  with_tool(() => {
+    var lines = List<Text>()
+    for i, pictures in dumps {
+      (name, count) = ("entrant{i}", rng.below(scenes.size + 1))
+      (contents, message) = damage_after(edit rng, pictures, count)
+      write_file(name, contents)
+      lines += plain_judge.judge_damaged(name, scenes, pictures[..count], message, permitted)
+    }
+
+    result = run_command(
+      "judge - entrant0 entrant1 entrant2 --permit {permit}",
+      input: scenes.map(made => made.text()).join(""),
+    )
+    expect plain_judge.spelled_out(result.stdout) == lines
+    expect result.exit_code == 1 and result.stderr == ""
+  })
+}
+
 test "ten mismatches are all listed, and an eleventh is counted" with scenarios {
   set_time_limit(120s)
   scenes = scene.parse("scene 1 1\nscene 6 2")

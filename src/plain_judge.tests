@@ -91,7 +91,7 @@ fn list_ties(tied: [Convention], permitted: [Convention], is_blamed: Bool) -> Li
 
 fn heading(fewest: Int, scenes: [Scene]) -> Text {
   if fewest == 0 {
-    "Every pixel of {scenes.size} scenes is explained by:"
+    "Every pixel of {scenes.size} scene{if scenes.size == 1 { "" } else { "s" }} is explained by:"
   } else {
     "No convention explains every pixel. The best fit, with {pixels(fewest)} wrong, is:"
   }
@@ -166,6 +166,24 @@ pub fn judge(
   }
 
   (has_passed, lines)
+}
+
+// Returns the lines of the report on a damaged dump, in a contest of 2 to 999 scenes.
+pub fn judge_damaged(
+  name: Str,
+  scenes: [Scene],
+  whole: [Picture],
+  message: Str,
+  permitted: [Convention],
+) -> List<Text> {
+  if whole.is_empty() {
+    return ["{name}: FAIL", "The dump can't be judged: {message}."]
+  }
+
+  var (_, lines) = judge(name, scenes[..whole.size], whole, permitted)
+  lines[0] = "{name}: FAIL"
+  lines.insert(1, "Judged on {whole.size} of {scenes.size} scenes: {message}.")
+  lines
 }
 
 fn show(convention: Convention, slip: Slip?, scenes: [Scene], pictures: [Picture]) -> List<Text> {

@@ -31,6 +31,15 @@ code=0
 expect_line '  Every pixel of 1 scene is explained by:'
 expect_line '      slip=flipped: the rows are in reverse order'
 
+# The largest picture is still judged when the next one is cut off.
+cat largest largest > twice
+{ cat wrong; head -c 16384 right; } > crashed
+code=0
+"$PROGRAM" judge twice crashed > report || code=$?
+[ "$code" = 1 ]
+expect_line "  Judged on 1 of 2 scenes: picture 2 has too few pixels (at byte $(wc -c < crashed))."
+expect_line '    (4095, 4095): expected 1, submitted 0'
+
 "$PROGRAM" scenes --count 1000 > scenes
 "$PROGRAM" draw scenes > good
 "$PROGRAM" draw scenes --as 'ends=neither' > bad
@@ -39,6 +48,21 @@ code=0
 [ "$code" = 1 ]
 [ "$(grep -c '^good: PASS$' report)" = 250 ]
 [ "$(grep -c '^bad: FAIL$' report)" = 250 ]
+
+# These stop at different places, and over 64 need their slips scored. Each gets the report that it
+# would alone, and so do the undamaged ones among them.
+"$PROGRAM" draw scenes --as 'slip=flipped' > slipped
+for size in 100 16384 50000; do head -c $size slipped > slipped$size; done
+head -c 30000 bad > bad30000
+{ cat good; echo 'done in 3 ms'; } > timed
+names='slipped100 good slipped16384 bad30000 timed slipped slipped50000 bad'
+for name in $names; do "$PROGRAM" judge scenes $name || [ $? = 1 ]; done > alone
+code=0
+"$PROGRAM" judge scenes $(for _ in $(seq 20); do echo $names; done) > report || code=$?
+[ "$code" = 1 ]
+for _ in $(seq 20); do cat alone; done | cmp - report
+[ "$(grep -c '^  Judged on ' report)" = 100 ]
+expect_line 'timed: FAIL'
 
 # These are too many to hold at once. Each still gets the report that it would alone, in its turn,
 # and the first one's failure still decides the exit code.
@@ -66,6 +90,15 @@ code=0
 expect_line 'runaway: FAIL'
 expect_line "  The dump can't be judged: it has more than 268,435,568 bytes."
 expect_line 'fits: PASS'
+
+# Whole pictures don't help a damaged dump that's over the limit, but they do at the limit.
+for name in damaged_fits damaged_runaway; do printf 'P1 2 3 000000 oops' > $name; done
+python3 -c 'import os; limit = 2**28 + 16 * 7; os.truncate("damaged_fits", limit); os.truncate("damaged_runaway", limit + 1)'
+code=0
+"$PROGRAM" judge blank damaged_runaway damaged_fits > report || code=$?
+[ "$code" = 1 ]
+[ "$(sed -n 2p report)" = "  The dump can't be judged: it has more than 268,435,568 bytes." ]
+expect_line "  Judged on 1 of 2 scenes: picture 2 doesn't begin with P1 or P4, a width and a height (at byte 14)."
 
 # The limit also stops a dump that has no end, and is damaged from its first byte.
 code=0
