@@ -89,12 +89,17 @@ pub fn parse(edit input: io.Reader, scenes: [Scene]) -> Dump fails io.Error {
     result.pictures.size == if damage.problem is :extra { scenes.size } else { damage.scene }
   }
 
+  claim every bytes: List<u8> {
+    if has_bytes(old input, bytes) and succeeds {
+      (result.damage is none) == pbm.is_whole_dump(bytes, scenes)
+    }
+  }
+
   // They're the ones that the bytes give, up to the first that isn't whole.
   claim every bytes: List<u8> {
     if has_bytes(old input, bytes) and succeeds {
       next = result.pictures.size
-      (result.damage is none) == pbm.is_whole_dump(bytes, scenes)
-        and spells(bytes, scenes, result.pictures)
+      spells(bytes, scenes, result.pictures)
         and (next == scenes.size
           or not pbm.has_picture(bytes, pbm.picture_start(bytes, scenes, next), scenes[next]))
     }
@@ -110,7 +115,26 @@ pub fn parse(edit input: io.Reader, scenes: [Scene]) -> Dump fails io.Error {
       }
     }
 
+    spec from = input.position()
     drawn = read_picture(edit input, scene) catch Problem(problem) {
+      prove every bytes: List<u8> {
+        if has_bytes(old input, bytes) {
+          not pbm.has_picture(bytes, pbm.blanks_end(bytes, from), scene)
+        }
+      }
+
+      prove every bytes: List<u8> {
+        if has_bytes(old input, bytes) {
+          pbm.blanks_end(bytes, from) == pbm.picture_start(bytes, scenes, i)
+        }
+      }
+
+      prove every bytes: List<u8> {
+        if has_bytes(old input, bytes) {
+          not pbm.has_picture(bytes, pbm.picture_start(bytes, scenes, i), scenes[i])
+        }
+      }
+
       return Dump { pictures, damage: Damage { scene: i, offset: input.position(), problem } }
     }
 
@@ -141,6 +165,7 @@ inline fn peek(edit input: io.Reader) -> u8? fails io.Error {
 fn read_picture(edit input: io.Reader, scene: Scene) -> Picture fails Problem | io.Error {
   spec from = (old input).position()
   claim is_same_file(input, old input)
+  claim never fails Problem(:extra)
   claim if succeeds {
     result.width == scene.width and result.height == scene.height
   }

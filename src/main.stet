@@ -140,9 +140,19 @@ spec fn have_all_passed(count: Int) -> Bool {
     and every verdict.decide(_, _, _, _, _) returned decided { decided.outcome is :passed(_) }
 }
 
+// Whether none of the dumps that have been read was damaged.
+spec fn were_undamaged() -> Bool {
+  every dump.parse(_, _) returned parsed { parsed.damage is none }
+}
+
+// Whether these are all the whole pictures of a dump that's been read.
+spec fn were_read(pictures: [Picture]) -> Bool {
+  any dump.parse(_, _) returned parsed { identical(parsed.pictures[..], pictures) }
+}
+
 // Reports on each dump in turn, and returns the exit code.
 fn judge(scenes: [Scene], files: [cli.File], permitted: Family) -> u8 {
-  claim if result == 0 { have_all_passed(files.size) }
+  claim if result == 0 { have_all_passed(files.size) and were_undamaged() }
 
   // The entrant decides how long a dump is, so it's only ever asked for a few bytes at a time.
   claim never uses files except [io.open, io.File.into_reader, io.Reader.fill]
@@ -151,7 +161,8 @@ fn judge(scenes: [Scene], files: [cli.File], permitted: Family) -> u8 {
   batch_size = scoring.batch_size(scenes)
   var code: u8 = 0, done = 0
   while done < files.size {
-    invariant 0 <= done <= files.size and if code == 0 { have_all_passed(done) }
+    invariant 0 <= done <= files.size
+      and if code == 0 { have_all_passed(done) and were_undamaged() }
 
     batch = files[done..].first_items(batch_size)
     code = max(code, judge_batch(scenes, batch, permitted))
@@ -165,17 +176,38 @@ fn judge(scenes: [Scene], files: [cli.File], permitted: Family) -> u8 {
 fn judge_batch(scenes: [Scene], files: [cli.File], permitted: Family) -> u8 {
   proved require scoring.can_hold(files.size, scenes)
 
-  claim if result == 0 { have_all_passed(files.size) }
+  claim if result == 0 { have_all_passed(files.size) and were_undamaged() }
 
-  var dumps = List<List<Picture>>()
-  entries = files.map(file => read_entry(file, scenes, edit dumps) catch e { :unreadable(e) })
+  // A verdict is on all the whole pictures of one dump, against their scenes alone.
+  claim before verdict.decide(judged, pictures, _, _, rules) {
+    1 <= pictures.size <= scenes.size
+      and identical(judged, scenes[..pictures.size])
+      and rules == permitted
+      and were_read(pictures)
+  }
+
+  var dumps = List<List<Picture>>(), entries = List<Entry>()
+  for i, file in files {
+    invariant entries.size == i and dumps.size <= i
+    invariant every pictures in dumps {
+      pictures.size > 0 and dump.fits_first(pictures, scenes) and were_read(pictures)
+    }
+
+    invariant were_undamaged() or any entry in entries { entry is not :scored(_, none) }
+
+    entries.push(read_entry(file, scenes, edit dumps) catch e { :unreadable(e) })
+  }
+
   scores = scoring.score_all(scenes, dumps)
 
   // Slips' scores take more room, so they're only held for a few dumps, from `first` on.
   var first = 0, slip_scores = List<List<List<Score>>>()
   var code: u8 = 0
   for i, entry in entries {
-    invariant if code == 0 { have_all_passed(i) }
+    invariant if code == 0 {
+      have_all_passed(i) and every k in 0..i { entries[k] is :scored(_, none) }
+    }
+
     invariant 0 <= first and first + slip_scores.size <= dumps.size
     invariant every k in 0..slip_scores.size {
       scoring.are_slip_scores(slip_scores[k], scenes, dumps[first + k])
@@ -189,6 +221,12 @@ fn judge_batch(scenes: [Scene], files: [cli.File], permitted: Family) -> u8 {
         }
 
         judged = scenes[..dumps[at].size]
+        proof scoring.later_scenes_do_not_count(
+          scenes,
+          dumps[at],
+          scores[at],
+          slip_scores[at - first],
+        )
         decided = verdict.decide(judged, dumps[at], scores[at], slip_scores[at - first], permitted)
         has_passed = damage is none and decided.outcome is :passed(_)
         Console.print("{name}: {if has_passed { "PASS" } else { "FAIL" }}")

@@ -83,6 +83,28 @@ pub spec fn are_slip_scores(by_slip: [List<Score>], scenes: [Scene], pictures: [
     and every slip: Slip { are_scores(by_slip[Int(slip)], scenes, pictures, slip) }
 }
 
+// A dump that stops early has the scores that it would if its scenes were the only ones.
+pub proof fn later_scenes_do_not_count(
+  scenes: [Scene],
+  pictures: [Picture],
+  scores: [Score],
+  by_slip: [List<Score>],
+) {
+  require pictures.size <= scenes.size
+  require are_scores(scores, scenes, pictures, none), are_slip_scores(by_slip, scenes, pictures)
+
+  spec own = scenes[..pictures.size]
+  claim are_scores(scores, own, pictures, none) and are_slip_scores(by_slip, own, pictures)
+
+  prove every convention: Convention {
+    every slip: Slip? {
+      true_score(scenes, pictures, convention, slip) == true_score(own, pictures, convention, slip)
+    }
+  } by {
+    only_first_scenes_count(scenes, pictures, convention, slip, pictures.size)
+  }
+}
+
 // How many bytes the rows of one dump's pictures take.
 spec fn packed_bytes(scenes: [Scene]) -> Int {
   scenes.sum(scene => 8 * ((scene.width + 63) / 64) * scene.height)
