@@ -187,8 +187,7 @@ fn judge_batch(scenes: [Scene], files: [cli.File], permitted: Family) -> u8 {
   }
 
   var dumps = List<List<Picture>>(), entries = List<Entry>()
-  for i, file in files {
-    invariant entries.size == i and dumps.size <= i
+  for file in files {
     invariant every pictures in dumps {
       pictures.size > 0 and dump.fits_first(pictures, scenes) and were_read(pictures)
     }

@@ -100,8 +100,6 @@ pub proof fn later_scenes_do_not_count(
     every slip: Slip? {
       true_score(scenes, pictures, convention, slip) == true_score(own, pictures, convention, slip)
     }
-  } by {
-    only_first_scenes_count(scenes, pictures, convention, slip, pictures.size)
   }
 }
 

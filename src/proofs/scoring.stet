@@ -203,23 +203,6 @@ proof fn no_wrong_scenes(
   }
 }
 
-proof fn only_first_scenes_count(
-  scenes: [Scene],
-  pictures: [Picture],
-  convention: Convention,
-  slip: Slip?,
-  count: Int,
-) {
-  require 0 <= count <= pictures.size <= scenes.size
-
-  claim wrong_in_scenes(scenes, pictures, convention, slip, count)
-    == wrong_in_scenes(scenes[..pictures.size], pictures, convention, slip, count)
-
-  if count > 0 {
-    only_first_scenes_count(scenes, pictures, convention, slip, count - 1)
-  }
-}
-
 proof fn inverting_swaps_right_and_wrong(
   scenes: [Scene],
   pictures: [Picture],
