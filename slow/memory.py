@@ -39,6 +39,14 @@ def check_entrants(count):
     assert peak <= right_peak + 320 * MIB, f"one entrant takes {right_peak // MIB} MiB"
 
 
+def check_damaged(count):
+    """These keep all but their last picture."""
+    reports, peak = judge(["cut"] * count)
+    print(f"{count} damaged entrants: {peak // MIB} MiB")
+    assert reports.count(f"Judged on {SCENES - 1} of {SCENES} scenes: ") == count
+    assert peak <= right_peak + 320 * MIB, f"one entrant takes {right_peak // MIB} MiB"
+
+
 def check_slips(count):
     """With one tiny scene, the scores take far more memory than the pictures do."""
     reports, peak = judge(["blank"] * count)
@@ -56,8 +64,11 @@ with tempfile.TemporaryDirectory() as folder:
     right_report, right_peak = judge(["right"])
     assert right_report.startswith("right: PASS\n"), right_report
 
+    with open("cut", "wb") as file:
+        file.write((PICTURE * SCENES)[:-1])
     for count in [200, 1000]:
         check_entrants(count)
+        check_damaged(count)
 
     for start in [b"", b"#", b"P1 ", b"P1 1024 1024 0", PICTURE * SCENES]:
         for repeated in ["0", "\n", "x"]:
