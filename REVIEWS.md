@@ -26,3 +26,36 @@ These follow the ticket, README.md or NOTES.md as they're written, but could hur
 
 ### What's called proved
 No claim says that a dump is read against all of the contest's scenes, or that the `--permit` that was read is the one that's used. In a scratch copy that read only the first 19 scenes and ignored `--permit`, all 156 claims were still proved, and a dump with 19 of 219 pictures got PASS and the code 0. The program as it's committed does both correctly.
+
+## 2027-01-09, at e1d2e46 (a second look, where the first didn't go)
+**One bug found.** It loses reports. No verdict was wrong.
+
+### Bug
+**If the reports can't be written and any entrant fails, `judge` loses them without a word.**
+
+    printf 'scene 3 1\nline 0.5 0.5 2.5 0.5\n' > scenes.txt
+    echo 'P1 3 1 111' > ann    # passes
+    echo 'P1 3 1 010' > bo     # fails
+    rasterjudge judge scenes.txt ann bo > /dev/full
+
+- **The right answer** is a message on standard error, and a code that isn't 0 or 1. The reports are the only record of who passed, and 1 is how nearly every real contest ends. On the same full disk, `draw` and `scenes` say `"standard output": the disk is full` and exit with 2.
+- **The program** prints no message and exits with 1, just as it does when every report was saved.
+- **It's the same if writing fails partway,** which is harder to notice. With `ulimit -f 8` in bash standing in for a disk that fills, `judge scenes.txt bo $(yes ann | head -99) > reports` saved 14 of the 100 verdicts. The other 86, all passes, were lost, with no message and the code 1.
+- With `ann` alone it does warn, but exits with 101, which README.md doesn't list.
+
+### Tried
+- Output that can't be written, closed standard streams, few file handles, one core, and names that aren't UTF-8.
+- The program from before the ticket (0bcb456), as a check on the ticket's two rules. 3,240 undamaged dumps got the same reports, as fast. So did the undamaged ones among 2,400 more, most of them cut or spoiled, in P1 and P4 and up to 300 pixels wide. The damaged ones kept the old message, and got the old program's report on their whole pictures.
+- Those 3,240 were every convention, and every permitted one with each slip, on the default scenes. Each was listed as its own explanation, and just the 120 permitted ones passed.
+- The size limit, from one byte under to two over, for whole, cut and overlong dumps.
+- Eight 4,096 by 4,096 entrants, some damaged, in several batches. Each got the report that it gets alone.
+- A dump that's replaced or deleted while it's read is judged as it was. One that's truncated meanwhile gets `it's busy` and the code 2.
+- Crowded scenes. At 1920 by 1080, 90,000 triangles took 0.2 s, or 1.5 s with a slip. 10,000 long lines took 2.6 s, or 28 s with a slip.
+
+### For the owner to decide
+1. **An entrant can fail on a rule that entrants aren't given.** These two are in NOTES.md, but not in README.md's "For entrants" or in `rules`. Each entrant below is otherwise right, and gets FAIL and "No convention explains every pixel" on the default scenes.
+   - **A line of no length.** `rules` says that under `ends=start` "a line includes its start". One who therefore draws the pixel for `line 7.5 11 7.5 11` (scene 209) fails by that one pixel.
+   - **A level or upright line that's halfway between two pixels.** Under `rounding=start`, neither pixel is "toward its start". One who takes the lower coordinate fails by 35 pixels, first in `line 0 0 2 0` (scene 7).
+
+   Should entrants be told these rules, or should both readings pass?
+2. **A report prints every shape of the scene that it shows.** With one scene of 90,000 triangles, a failing entrant's report has 90,058 lines, and doesn't say which shapes are near the mismatch. Generated scenes have at most four shapes, so this only affects a contest that writes its own.
