@@ -54,7 +54,17 @@ type Trouble { message: Text }
 const failed_code: u8 = 1
 const trouble_code: u8 = 2
 
+// Whether all that's been printed has been written out since, with none of it lost.
+spec fn is_output_written() -> Bool {
+  (after Console.print(_) returned _ { Stdout.flush returned :done })
+    and (after Console.line(_) returned _ { Stdout.flush returned :done })
+    and after Stdout.write(_) returned _ { Stdout.flush returned :done }
+}
+
 fn main() -> u8 {
+  claim if result != trouble_code { is_output_written() }
+  claim never uses Stdout except [Console.print, Console.line, Stdout.write, Stdout.flush]
+
   command = cli.read<Command>("rasterjudge", reject_repeats: true) catch e { return cli.report(e) }
   run(command) catch e {
     match e {
