@@ -12,6 +12,7 @@
 6. A damaged dump never passes, never crashes the judge, and never changes another entrant's result.
 7. Reading never goes on without taking in more of the dump.
 8. If my dump is damaged, the fits, counts, scene and mismatches that I'm shown are those that my whole pictures get against their scenes alone. Nothing that I didn't draw counts for or against a fit.
+9. If `judge` exits with 0 or 1, every report was written in full.
 
 ## Other rules
 - One convention covers both lines and triangles, so they have to share their centers and their rounding of vertices. Only the slips `line-floor` and `line-nearest` set lines apart.

@@ -65,13 +65,24 @@ fn main() -> u8 {
   claim if result != trouble_code { is_output_written() }
   claim never uses Stdout except [Console.print, Console.line, Stdout.write, Stdout.flush]
 
-  command = cli.read<Command>("rasterjudge", reject_repeats: true) catch e { return cli.report(e) }
-  run(command) catch e {
+  run_and_flush() catch e {
     match e {
       Trouble(trouble) => complain(trouble.message)
       io.Error(error) => complain("{error}")
     }
   }
+}
+
+// `Console.print` never fails, so only the flush can tell that output was lost.
+fn run_and_flush() -> u8 {
+  code = run(read_command()) catch cli.Error(e) { cli.report(e) }
+  if Stdout.flush() is :failed(reason) { fail io.Error { path: "standard output", reason } }
+  code
+}
+
+// This leaves the help to `cli.report`, since printing it here would end the program unflushed.
+fn read_command() -> Command {
+  cli.read<Command>("rasterjudge", reject_repeats: true, prints_help: false)
 }
 
 fn complain(message: Str) -> u8 {
