@@ -65,7 +65,7 @@ test "rules says which choices are mistakes" with scenarios {
   })
 }
 
-test "rules lists the slips last, as mistakes" with scenarios {
+test "rules ends with the slips, as mistakes, and then what always holds" with scenarios {
   ending = """
       neither       mistake    a line leaves out both of its endpoints
     slip
@@ -82,6 +82,9 @@ test "rules lists the slips last, as mistakes" with scenarios {
       by-columns    mistake    steep lines are drawn by columns too
       line-floor    mistake    a line's endpoints are rounded down to pixels
       line-nearest  mistake    a line's endpoints are rounded to the nearest pixels
+    always
+      a line of no length draws only under ends=both
+      a level or upright line that's halfway takes the higher coordinate under rounding=start or end
 
     """
   with_tool(() => { expect run_command("rules").stdout.ends_with(ending) })
