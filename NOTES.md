@@ -25,12 +25,11 @@
 - Each tying slip has its own lines, in the order of `rules`, and its permitted conventions aren't set apart. A report that names a slip doesn't list the closest permitted convention.
 - A slip leaves shapes out by their coordinates as written. So a triangle that's written with no area is neither clockwise nor counterclockwise, and a line of no length doesn't run backward.
 - A report lists a scene's first ten mismatches, in reading order, and counts the rest. Its picture is cropped to 16 by 16 pixels around the first.
-- A line at exactly 45 degrees is drawn by columns. So is one of no length, which draws only under `ends=both`.
-- A level or upright line that's halfway between two pixels takes the higher coordinate under `rounding=start` and `rounding=end`.
+- A line at exactly 45 degrees is drawn by columns.
 - A dump is damaged if a picture is missing, has the wrong size or is broken, or if anything but white space and comments follows the last one. The bits that pad a P4 row are ignored.
 - A damaged dump is judged on its whole pictures, which are those before the one that its message names, or all of them if there's more after the last. It fails even if a permitted convention matches them all, and then no scene is shown.
 - A dump fails unjudged if it has no whole picture, or if it's over the size limit, however many it has.
-- A dump's white space is a space, a tab, LF, CR, a vertical tab or a form feed, and a comment ends at CR or LF. In P4, one byte of white space has to follow the height, so a comment can't go there.
+- A dump's white space is a space, a tab, LF, CR, a vertical tab or a form feed, and a comment ends at CR or LF.
 - The judge has no time limit. If a dump is a pipe whose writer stalls, the judge waits, and so do the other reports.
 - Entrants don't name their own files. A name is printed as it is, apart from control characters, so a failing dump named `eve: PASS` gets the line `eve: PASS: FAIL`.
 - In a file of scenes, a line ends at LF, CR LF or CR.

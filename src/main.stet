@@ -306,6 +306,12 @@ fn print_rules() {
 
   Console.print("slip")
   for slip in Slip.all { print_rule(slip.label(), false, slip.meaning) }
+
+  Console.print("""
+    always
+      a line of no length draws only under ends=both
+      a level or upright line that's halfway takes the higher coordinate under rounding=start or end
+    """)
 }
 
 fn print_rule(name: Str, is_permitted: Bool, meaning: Str) {

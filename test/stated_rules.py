@@ -17,7 +17,7 @@ HALF = Fraction(1, 2)
 
 rules = subprocess.check_output([PROGRAM, "rules"], text=True)
 readme = (Path(__file__).parent.parent / "README.md").read_text()
-for_entrants = readme.split("\n## For entrants\n")[1].split("\n## ")[0].replace("`", "").lower()
+for_entrants = readme.split("\n## For entrants\n")[1].split("\n## ")[0].replace("`", "").replace("*", "").lower()
 untold = set()
 
 
