@@ -11,6 +11,10 @@ pub fn contests() -> List<Contest> {
     no_whole_picture(),
     own_permit(),
     side_by_side(),
+    headers_with_cr_lf(),
+    filled_by_a_timing(),
+    last_filled_by_a_timing(),
+    more_after_the_only_one(),
   ]
 }
 
@@ -328,4 +332,120 @@ fn side_by_side() -> Contest {
     dumps: [("hal.pbm", hal), ("ivy.pbm", ivy), ("jo.pbm", jo)],
     reports,
   }
+}
+
+// The LF is read as the first row, which leaves the real one in front of the next header.
+fn headers_with_cr_lf() -> Contest {
+  scenes = """
+    scene 8 1
+    line 2.5 0.5 5.5 0.5
+    scene 8 1
+    line 2.5 0.5 5.5 0.5
+    """
+  ann = "P4\r\n8 1\r\n<P4\r\n8 1\r\n<"
+  reports = """
+    ann.pbm: FAIL
+      The dump can't be judged: picture 2 doesn't begin with P1 or P4, a width and a height (at byte 9).
+
+
+    """
+  Contest { scenes, dumps: [("ann.pbm", ann)], reports }
+}
+
+// The second picture stops a pixel short, and the 1 of `12 ms` fills it up.
+fn filled_by_a_timing() -> Contest {
+  scenes = """
+    scene 3 3
+    triangle 0.5 0.5 2.5 0.5 0.5 2.5
+    scene 3 1
+    line 0.5 0.5 1.5 0.5
+    scene 1 1
+    """
+  bob = "P1 3 3 111 110 100 P1 3 1 1112 ms\n"
+  reports = """
+    bob.pbm: FAIL
+      Judged on 1 of 3 scenes: picture 3 doesn't begin with P1 or P4, a width and a height (at byte 29).
+      Every pixel of 1 scene is explained by:
+        centers=half vertices=exact edges=inclusive rounding=any ends=any (not permitted)
+          edges=inclusive: a triangle owns the centers on all its edges, so neighbors overlap
+        centers=integer vertices=floor,truncate,even edges=inclusive rounding=any ends=any (not permitted)
+          vertices=floor: coordinates are rounded down to whole numbers
+          vertices=truncate: coordinates are rounded toward zero, as a cast to int does
+          vertices=even: coordinates are rounded to whole numbers, with halves going to the even one
+          edges=inclusive: a triangle owns the centers on all its edges, so neighbors overlap
+        (112 combinations fit equally well.)
+      The closest permitted convention, with 3 pixels wrong, is:
+        centers=half vertices=exact edges=top-left,top-right rounding=high,low,start,end,even ends=both,start,end
+        (30 combinations fit equally well.)
+
+      Compared with centers=half vertices=exact edges=top-left rounding=high ends=both,
+      the simplest scene that disagrees is number 1:
+        scene 3 3
+        triangle 0.5 0.5 2.5 0.5 0.5 2.5
+
+               0   1   2
+           0 ### ### +++
+             ### ### +++
+           1 ### +++   .
+             ### +++
+           2 +++   .   .
+             +++
+        ### in both   +++ only submitted   --- only expected
+
+        (2, 0): expected 0, submitted 1
+        (1, 1): expected 0, submitted 1
+        (0, 2): expected 0, submitted 1
+
+
+    """
+  Contest { scenes, dumps: [("bob.pbm", bob)], reports }
+}
+
+// The same happens to the last picture. A dump that's just cut off is judged on as many.
+fn last_filled_by_a_timing() -> Contest {
+  scenes = """
+    scene 3 3
+    triangle 0.5 0.5 2.5 0.5 0.5 2.5
+    scene 3 1
+    line 0.5 0.5 1.5 0.5
+    """
+  cy = "P1 3 3 110 100 000 P1 3 1 1112 ms\n"
+  di = "P1 3 3 110 100 000 P1 3 1 1"
+  reports = """
+    cy.pbm: FAIL
+      Judged on 1 of 2 scenes: there's more after picture 2, which should be the last (at byte 29).
+      Every pixel of 1 scene is explained by:
+        centers=half vertices=exact edges=top-left rounding=high,low,start,end,even ends=both,start,end
+        centers=half vertices=exact edges=top-left rounding=high,low,start,end,even ends=neither (not permitted)
+        centers=half vertices=exact edges=top-left rounding=floor,cast ends=any (not permitted)
+        centers=half vertices=floor,truncate,even edges=top-right,bottom-right,inclusive rounding=any ends=any (not permitted)
+        centers=integer vertices=floor,truncate,even edges=top-left rounding=any ends=any (not permitted)
+        (364 combinations fit equally well.)
+
+    di.pbm: FAIL
+      Judged on 1 of 2 scenes: picture 2 has too few pixels (at byte 27).
+      Every pixel of 1 scene is explained by:
+        centers=half vertices=exact edges=top-left rounding=high,low,start,end,even ends=both,start,end
+        centers=half vertices=exact edges=top-left rounding=high,low,start,end,even ends=neither (not permitted)
+        centers=half vertices=exact edges=top-left rounding=floor,cast ends=any (not permitted)
+        centers=half vertices=floor,truncate,even edges=top-right,bottom-right,inclusive rounding=any ends=any (not permitted)
+        centers=integer vertices=floor,truncate,even edges=top-left rounding=any ends=any (not permitted)
+        (364 combinations fit equally well.)
+
+
+    """
+  Contest { scenes, dumps: [("cy.pbm", cy), ("di.pbm", di)], reports }
+}
+
+// The only picture doesn't count, so there's nothing to judge.
+fn more_after_the_only_one() -> Contest {
+  scenes = "scene 3 1\nline 0.5 0.5 1.5 0.5\n"
+  ed = "P1 3 1 110\ndone in 3 ms\n"
+  reports = """
+    ed.pbm: FAIL
+      The dump can't be judged: there's more after picture 1, which should be the last (at byte 11).
+
+
+    """
+  Contest { scenes, dumps: [("ed.pbm", ed)], reports }
 }

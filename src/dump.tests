@@ -92,6 +92,12 @@ test "if there's more after the last picture, they're all whole" {
     == [from_art("#."), from_art("."), from_art("#")]
 }
 
+test "a P4 picture whose rows aren't padded isn't kept with the next header's bytes in it" {
+  parsed = read_dump(concat(["P4 2 2\n", [0x80], "P4 1 1\n@"]), canvases([(2, 2), (1, 1)]))
+  expect parsed
+    == Dump { pictures: [], damage: Damage { scene: 1, offset: 9, problem: :bad_header } }
+}
+
 test "a dump that's cut off keeps each picture whose last pixel came" {
   text = "P1 2 1 10\nP4 1 1\n@P1 1 1 1"
   size = each(0..=text.size)
