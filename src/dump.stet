@@ -56,12 +56,22 @@ spec fn is_read_from(drawn: Picture, bytes: [u8], at: Int, scene: Scene) -> Bool
   }
 }
 
-// Whether a dump's bytes start with these pictures for the first scenes, each of them whole.
+// Whether a dump's bytes start with these pictures for the first scenes.
 pub spec fn spells(bytes: [u8], scenes: [Scene], pictures: [Picture]) -> Bool {
   pictures.size <= scenes.size and every i in 0..pictures.size {
     start = pbm.picture_start(bytes, scenes, i)
     pbm.has_picture(bytes, start, scenes[i]) and is_read_from(pictures[i], bytes, start, scenes[i])
   }
+}
+
+// Whether the damage names the first picture that isn't there, or the last if they all are.
+spec fn is_first_damage(damage: Damage, bytes: [u8], scenes: [Scene]) -> Bool {
+  found = if damage.problem is :extra { damage.scene + 1 } else { damage.scene }
+  found <= scenes.size
+    and (found == scenes.size) == (damage.problem is :extra)
+    and every i in 0..min(found + 1, scenes.size) {
+      pbm.has_picture(bytes, pbm.picture_start(bytes, scenes, i), scenes[i]) == (i < found)
+    }
 }
 
 // Whether `bytes` are the whole file, as far as its reads have shown. They're never all in memory,
@@ -84,9 +94,15 @@ pub fn parse(edit input: io.Reader, scenes: [Scene]) -> Dump fails io.Error {
   claim if succeeds { fits_first(result.pictures, scenes) }
   claim if succeeds and result.damage is none { fits(result.pictures, scenes) }
 
-  // The pictures are those before the one that the damage names, or all if there's more after them.
+  // The pictures are those before the one that the damage names, less one if its header is bad.
   claim if succeeds and result.damage is some(damage) {
-    result.pictures.size == if damage.problem is :extra { scenes.size } else { damage.scene }
+    result.pictures.size == max(damage.scene - Int(damage.problem is :bad_header), 0)
+  }
+
+  claim every bytes: List<u8> {
+    if has_bytes(old input, bytes) and succeeds and result.damage is some(damage) {
+      is_first_damage(damage, bytes, scenes)
+    }
   }
 
   claim every bytes: List<u8> {
@@ -100,8 +116,8 @@ pub fn parse(edit input: io.Reader, scenes: [Scene]) -> Dump fails io.Error {
     if has_bytes(old input, bytes) and succeeds {
       next = result.pictures.size
       spells(bytes, scenes, result.pictures)
-        and (next == scenes.size
-          or not pbm.has_picture(bytes, pbm.picture_start(bytes, scenes, next), scenes[next]))
+        and (every i in 0..next { pbm.is_whole_picture(bytes, scenes, i) })
+        and (next == scenes.size or not pbm.is_whole_picture(bytes, scenes, next))
     }
   }
 
@@ -181,6 +197,12 @@ fn read_picture(edit input: io.Reader, scene: Scene) -> Picture fails Problem | 
     }
   }
 
+  claim every bytes: List<u8> {
+    if has_bytes(old input, bytes) and not fails io.Error(_) {
+      (fails Problem(:bad_header)) == pbm.has_bad_header(bytes, pbm.blanks_end(bytes, from), scene)
+    }
+  }
+
   is_raw = read_header(edit input, scene)
   var drawn = Picture(scene.width, scene.height)
   for y in 0..scene.height {
@@ -229,6 +251,7 @@ fn read_header(edit input: io.Reader, scene: Scene) -> Bool fails Problem | io.E
     header = pbm.blanks_end(bytes, (old input).position())
     if has_bytes(old input, bytes) and not fails io.Error(_) {
       succeeds == pbm.has_header(bytes, header, scene)
+        and (fails Problem(:bad_header)) == pbm.has_bad_header(bytes, header, scene)
         and if succeeds {
           result == pbm.is_raw(bytes, header)
             and input.position() == pbm.pixels_start(bytes, header)
@@ -310,11 +333,12 @@ fn read_number(edit input: io.Reader) -> Int fails Problem | io.Error {
   claim is_same_file(input, old input)
   claim every bytes: List<u8> {
     if has_bytes(old input, bytes) and not fails io.Error(_) {
-      if succeeds {
-        result == pbm.number_at(bytes, from) and input.position() == pbm.number_end(bytes, from)
-      } else {
-        not (1 <= pbm.number_at(bytes, from) <= 4096)
-      }
+      succeeds == pbm.has_number(bytes, from)
+        and if succeeds {
+          result == pbm.number_at(bytes, from) and input.position() == pbm.number_end(bytes, from)
+        } else {
+          fails Problem(:bad_header)
+        }
     }
   }
 
@@ -344,6 +368,7 @@ type WordPixels = Int where 1 <= it <= 64
 fn plain_pixels(edit input: io.Reader, count: WordPixels) -> u64 fails Problem | io.Error {
   spec from = (old input).position()
   claim is_same_file(input, old input)
+  claim never fails Problem(:bad_header | :extra)
   claim every bytes: List<u8> {
     if has_bytes(old input, bytes) and not fails io.Error(_) {
       succeeds == pbm.has_plain_pixels(bytes, from, count)
@@ -393,6 +418,7 @@ fn plain_pixels(edit input: io.Reader, count: WordPixels) -> u64 fails Problem |
 fn raw_pixels(edit input: io.Reader, count: WordPixels) -> u64 fails Problem | io.Error {
   spec from = (old input).position()
   claim is_same_file(input, old input)
+  claim never fails Problem(:bad_header | :extra)
   claim every bytes: List<u8> {
     if has_bytes(old input, bytes) and not fails io.Error(_) {
       succeeds == (from + (count + 7) / 8 <= bytes.size)

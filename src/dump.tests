@@ -105,6 +105,19 @@ test "a dump that's cut off keeps each picture whose last pixel came" {
   expect whole_pictures(text[..size]) == [from_art("#."), from_art("."), from_art("#")][..count]
 }
 
+test "wherever a message interrupts a dump, none of it is kept as pixels" {
+  bytes = concat(["P1 2 1 00\nP4 8 2\n", [0, 0], "P1 3 1\n0 0 0\nP4 1 1\n", [0]])
+  scenes = canvases([(2, 1), (8, 2), (3, 1), (1, 1)])
+  message = each("12 ms\n", "1111111 pixels", "Segmentation fault\n", "Panic")
+  for size in 0..=bytes.size {
+    kept = read_dump(concat([bytes[..size], message]), scenes).pictures
+    expect kept == scenes[..kept.size].map(scene => Picture(scene.width, scene.height))
+
+    // It costs at most one of the pictures that came before it.
+    expect kept.size >= read_dump(bytes[..size], scenes).pictures.size - 1
+  }
+}
+
 type Width = Int where 1 <= it <= 200
 
 test "what's written reads back the same" (width: Width, dots: List<u16>) {

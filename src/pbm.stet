@@ -54,6 +54,11 @@ pub spec fn with_digits(number: Int, bytes: [u8], at: Int) -> Int {
 // The value of the next number after `at`. If there's none, it's 0, which is no scene's side.
 pub spec fn number_at(bytes: [u8], at: Int) -> Int { with_digits(0, bytes, blanks_end(bytes, at)) }
 
+// Whether a number comes next after `at`, and isn't too large to be read.
+pub spec fn has_number(bytes: [u8], at: Int) -> Bool {
+  '0' <= byte_at(bytes, blanks_end(bytes, at)) <= '9' and number_at(bytes, at) <= Int.max_value()
+}
+
 // In the rest of these, a picture's header starts at `at`, and P4 is the raw form.
 pub spec fn is_raw(bytes: [u8], at: Int) -> Bool { byte_at(bytes, at + 1) == '4' }
 
@@ -61,12 +66,39 @@ pub spec fn pixels_start(bytes: [u8], at: Int) -> Int {
   number_end(bytes, number_end(bytes, at + 2)) + Int(is_raw(bytes, at))
 }
 
-pub spec fn has_header(bytes: [u8], at: Int, scene: Scene) -> Bool {
+// Whether there's P1 or P4, a width and a height.
+spec fn begins_picture(bytes: [u8], at: Int) -> Bool {
   byte_at(bytes, at) == 'P'
-    and (byte_at(bytes, at + 1) == '1'
-      or is_raw(bytes, at) and is_space(byte_at(bytes, pixels_start(bytes, at) - 1)))
-    and number_at(bytes, at + 2) == scene.width
+    and byte_at(bytes, at + 1) is '1' | '4'
+    and has_number(bytes, at + 2)
+    and has_number(bytes, number_end(bytes, at + 2))
+}
+
+spec fn has_size(bytes: [u8], at: Int, scene: Scene) -> Bool {
+  number_at(bytes, at + 2) == scene.width
     and number_at(bytes, number_end(bytes, at + 2)) == scene.height
+}
+
+pub spec fn has_header(bytes: [u8], at: Int, scene: Scene) -> Bool {
+  opaque
+
+  begins_picture(bytes, at)
+    and has_size(bytes, at, scene)
+    and if is_raw(bytes, at) { is_space(byte_at(bytes, pixels_start(bytes, at) - 1)) }
+}
+
+// Whether something's there that isn't a header. One that has another size isn't bad, and nor is
+// one that the dump ends with.
+pub spec fn has_bad_header(bytes: [u8], at: Int, scene: Scene) -> Bool {
+  opaque
+
+  if begins_picture(bytes, at) {
+    has_size(bytes, at, scene)
+      and pixels_start(bytes, at) <= bytes.size
+      and not has_header(bytes, at, scene)
+  } else {
+    at < bytes.size
+  }
 }
 
 // Where the first `count` pixels of a plain picture end, if they start at `start`.
@@ -99,7 +131,7 @@ pub spec fn picture_end(bytes: [u8], at: Int, scene: Scene) -> Int {
   }
 }
 
-// Whether there's a whole picture of the scene's size.
+// Whether there's a picture of the scene's size, with enough pixels.
 pub spec fn has_picture(bytes: [u8], at: Int, scene: Scene) -> Bool {
   has_header(bytes, at, scene)
     and if is_raw(bytes, at) {
@@ -127,7 +159,23 @@ pub spec fn picture_start(bytes: [u8], scenes: [Scene], i: Int) -> Int {
   blanks_end(bytes, picture_end(bytes, picture_start(bytes, scenes, i - 1), scenes[i - 1]))
 }
 
-// Whether there's a whole picture for each scene, and nothing else.
+// Whether there's a bad header where picture i should start, or for `scenes.size`, anything at all.
+pub spec fn has_stray_bytes(bytes: [u8], scenes: [Scene], i: Int) -> Bool {
+  require 0 <= i <= scenes.size
+
+  at = picture_start(bytes, scenes, i)
+  if i < scenes.size { has_bad_header(bytes, at, scenes[i]) } else { at < bytes.size }
+}
+
+// Whether picture i is whole. If stray bytes follow it, others may have been taken for its pixels.
+pub spec fn is_whole_picture(bytes: [u8], scenes: [Scene], i: Int) -> Bool {
+  require 0 <= i < scenes.size
+
+  has_picture(bytes, picture_start(bytes, scenes, i), scenes[i])
+    and not has_stray_bytes(bytes, scenes, i + 1)
+}
+
+// Whether there's a picture for each scene, and nothing else.
 pub spec fn is_whole_dump(bytes: [u8], scenes: [Scene]) -> Bool {
   picture_start(bytes, scenes, scenes.size) == bytes.size and every i in 0..scenes.size {
     has_picture(bytes, picture_start(bytes, scenes, i), scenes[i])
