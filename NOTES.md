@@ -1,7 +1,7 @@
 # Notes
 
 ## Open questions
-- **Is a P4 picture whole if other output fills it up?** Any byte can be pixels in P4. So if a program stops just short of a picture's end and then prints a message, the message is read as pixels, and the damage is found in the next picture. We go by the ticket, where every picture before the one that's named is whole, so those pixels count.
+None.
 
 ## Rules that must always hold
 1. I pass only if one and the same permitted convention matches every pixel of every scene, and if one does, I pass. No slip changes who passes.
@@ -11,7 +11,7 @@
 5. The scene that I'm shown really disagrees, and no simpler one does.
 6. A damaged dump never passes, never crashes the judge, and never changes another entrant's result.
 7. Reading never goes on without taking in more of the dump.
-8. If my dump is damaged, the fits, counts, scene and mismatches that I'm shown are those that my whole pictures get against their scenes alone. Nothing that I didn't draw counts for or against a fit.
+8. If my dump is damaged, the fits, counts, scene and mismatches that I'm shown are those that my whole pictures get against their scenes alone. The picture just before a bad header, or before more output at the end, isn't whole, and never counts for or against a fit.
 9. If `judge` exits with 0 or 1, every report was written in full.
 
 ## Other rules
@@ -27,7 +27,8 @@
 - A report lists a scene's first ten mismatches, in reading order, and counts the rest. Its picture is cropped to 16 by 16 pixels around the first.
 - A line at exactly 45 degrees is drawn by columns.
 - A dump is damaged if a picture is missing, has the wrong size or is broken, or if anything but white space and comments follows the last one. The bits that pad a P4 row are ignored.
-- A damaged dump is judged on its whole pictures, which are those before the one that its message names, or all of them if there's more after the last. It fails even if a permitted convention matches them all, and then no scene is shown.
+- A damaged dump fails even if a permitted convention matches all its whole pictures, and then no scene is shown.
+- A header is also bad if the dump stops before its height, if a number in it is over 2^63 - 1, or if a P4 header of the right size is followed by something other than white space. So those cost the picture before it too.
 - A dump fails unjudged if it has no whole picture, or if it's over the size limit, however many it has.
 - A dump's white space is a space, a tab, LF, CR, a vertical tab or a form feed, and a comment ends at CR or LF.
 - The judge has no time limit. If a dump is a pipe whose writer stalls, the judge waits, and so do the other reports.

@@ -119,7 +119,7 @@ fn slipped_and_cut_off() -> Contest {
   Contest { scenes, dumps: [("bob.pbm", bob)], reports }
 }
 
-// The entrant prints a timing at the end.
+// The entrant prints a timing at the end, so their last picture doesn't count.
 fn more_after_the_last() -> Contest {
   scenes = """
     scene 3 3
@@ -130,31 +130,14 @@ fn more_after_the_last() -> Contest {
   cy = "P1\n3 3\n110\n100\n000\nP1\n3 1\n010\ndone in 3 ms\n"
   reports = """
     cy.pbm: FAIL
-      Judged on 2 of 2 scenes: there's more after picture 2, which should be the last (at byte 30).
-      Every pixel of 2 scenes is explained by:
-        centers=half vertices=exact edges=top-left rounding=any ends=neither (not permitted)
-          ends=neither: a line leaves out both of its endpoints
-        centers=integer vertices=floor,truncate,even edges=top-left rounding=any ends=neither (not permitted)
-          vertices=floor: coordinates are rounded down to whole numbers
-          vertices=truncate: coordinates are rounded toward zero, as a cast to int does
-          vertices=even: coordinates are rounded to whole numbers, with halves going to the even one
-          ends=neither: a line leaves out both of its endpoints
-        (28 combinations fit equally well.)
-      The closest permitted convention, with 1 pixel wrong, is:
-        centers=half vertices=exact edges=top-left rounding=high,low,start,end,even ends=start,end
-        (10 combinations fit equally well.)
-
-      Compared with centers=half vertices=exact edges=top-left rounding=high ends=start,
-      the simplest scene that disagrees is number 2:
-        scene 3 1
-        line 0.5 0.5 2.5 0.5
-
-               0   1   2
-           0 --- ###   .
-             --- ###
-        ### in both   +++ only submitted   --- only expected
-
-        (0, 0): expected 1, submitted 0
+      Judged on 1 of 2 scenes: there's more after picture 2, which should be the last (at byte 30).
+      Every pixel of 1 scene is explained by:
+        centers=half vertices=exact edges=top-left rounding=high,low,start,end,even ends=both,start,end
+        centers=half vertices=exact edges=top-left rounding=high,low,start,end,even ends=neither (not permitted)
+        centers=half vertices=exact edges=top-left rounding=floor,cast ends=any (not permitted)
+        centers=half vertices=floor,truncate,even edges=top-right,bottom-right,inclusive rounding=any ends=any (not permitted)
+        centers=integer vertices=floor,truncate,even edges=top-left rounding=any ends=any (not permitted)
+        (364 combinations fit equally well.)
 
 
     """
@@ -301,29 +284,14 @@ fn side_by_side() -> Contest {
         (28 combinations fit equally well.)
 
     jo.pbm: FAIL
-      Judged on 2 of 3 scenes: picture 3 doesn't begin with P1 or P4, a width and a height (at byte 30).
-      Every pixel of 2 scenes is explained by:
-        centers=half vertices=floor,truncate,even edges=top-right,bottom-right,inclusive rounding=low,floor ends=any (not permitted)
-          vertices=floor: coordinates are rounded down to whole numbers
-          vertices=truncate: coordinates are rounded toward zero, as a cast to int does
-          vertices=even: coordinates are rounded to whole numbers, with halves going to the even one
-        (72 combinations fit equally well.)
-      The closest permitted convention, with 2 pixels wrong, is:
-        centers=half vertices=exact edges=top-left rounding=high,low,start,end,even ends=start,end
-        (10 combinations fit equally well.)
-
-      Compared with centers=half vertices=exact edges=top-left rounding=high ends=start,
-      the simplest scene that disagrees is number 2:
-        scene 3 1
-        line 0.5 0.5 2.5 0.5
-
-               0   1   2
-           0 --- ---   .
-             --- ---
-        ### in both   +++ only submitted   --- only expected
-
-        (0, 0): expected 1, submitted 0
-        (1, 0): expected 1, submitted 0
+      Judged on 1 of 3 scenes: picture 3 doesn't begin with P1 or P4, a width and a height (at byte 30).
+      Every pixel of 1 scene is explained by:
+        centers=half vertices=exact edges=top-left rounding=high,low,start,end,even ends=both,start,end
+        centers=half vertices=exact edges=top-left rounding=high,low,start,end,even ends=neither (not permitted)
+        centers=half vertices=exact edges=top-left rounding=floor,cast ends=any (not permitted)
+        centers=half vertices=floor,truncate,even edges=top-right,bottom-right,inclusive rounding=any ends=any (not permitted)
+        centers=integer vertices=floor,truncate,even edges=top-left rounding=any ends=any (not permitted)
+        (364 combinations fit equally well.)
 
 
     """

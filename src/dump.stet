@@ -85,7 +85,8 @@ spec fn is_same_file(a: io.Reader, b: io.Reader) -> Bool { a.name == b.name and 
 // Each pass of a loop that reads has to make this smaller, by taking in at least one byte.
 pub spec fn room_left(input: io.Reader) -> Int { Size.largest() - input.position() }
 
-// Reads a dump as it arrives, and keeps nothing but its pictures.
+// Reads a dump as it arrives, and keeps nothing but its whole pictures. Stray bytes can't be told
+// from pixels, so the picture just before a bad header, or before more at the end, isn't whole.
 pub fn parse(edit input: io.Reader, scenes: [Scene]) -> Dump fails io.Error {
   require scenes.size > 0
   proved require input.position() == 0
@@ -151,6 +152,7 @@ pub fn parse(edit input: io.Reader, scenes: [Scene]) -> Dump fails io.Error {
         }
       }
 
+      if problem is :bad_header { _ = pictures.pop() }
       return Dump { pictures, damage: Damage { scene: i, offset: input.position(), problem } }
     }
 
@@ -159,6 +161,7 @@ pub fn parse(edit input: io.Reader, scenes: [Scene]) -> Dump fails io.Error {
 
   if skip_blanks(edit input) is not none {
     damage = Damage { scene: scenes.size - 1, offset: input.position(), problem: :extra }
+    _ = pictures.pop()
     return Dump { pictures, damage }
   }
 

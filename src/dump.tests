@@ -82,14 +82,21 @@ fn whole_pictures(text: Str) -> List<Picture> {
 }
 
 test "the pictures before the damage are kept, and none after it, even if it looks sound" {
-  broken = each("", "P1 1 1", "P1 1 1 x", "P1 2 1 11", "P2 1 1 1", "P4 1 1", "oops")
+  broken = each("", "P1 1 1", "P1 1 1 x", "P1 2 1 11", "P4 1 1")
   rest = if broken is "" | "P4 1 1" { "" } else { " P1 1 1 1" }
   expect whole_pictures("P1 2 1 10 {broken}{rest}") == [from_art("#.")]
 }
 
-test "if there's more after the last picture, they're all whole" {
+test "the picture just before a bad header isn't whole, but those before that are" {
+  broken = each("P2 1 1 1", "oops", "1", "P1 1 x", "P4 1 1#\n@", "P1 1 99999999999999999999")
+  expect whole_pictures("P1 2 1 10 P1 1 1 0 {broken} P1 1 1 1") == [from_art("#.")]
+  expect whole_pictures("P1 2 1 10 {broken} P1 1 1 1") == []
+  expect whole_pictures("{broken} P1 2 1 10") == []
+}
+
+test "if there's more after the last picture, all the others are whole" {
   expect whole_pictures("P1 2 1 10 P1 1 1 0 P1 1 1 1{each("1", " P1 1 1 0", "done in 3 ms")}")
-    == [from_art("#."), from_art("."), from_art("#")]
+    == [from_art("#."), from_art(".")]
 }
 
 test "a P4 picture whose rows aren't padded isn't kept with the next header's bytes in it" {
@@ -98,10 +105,11 @@ test "a P4 picture whose rows aren't padded isn't kept with the next header's by
     == Dump { pictures: [], damage: Damage { scene: 1, offset: 9, problem: :bad_header } }
 }
 
-test "a dump that's cut off keeps each picture whose last pixel came" {
+test "a dump that's cut off keeps each picture whose last pixel came, less one if it's in a header" {
   text = "P1 2 1 10\nP4 1 1\n@P1 1 1 1"
   size = each(0..=text.size)
-  count = [9, 18, 26].count(end => end <= size)
+  lacks_height = size is 11..=15 | 19..=23
+  count = [9, 18, 26].count(end => end <= size) - Int(lacks_height)
   expect whole_pictures(text[..size]) == [from_art("#."), from_art("."), from_art("#")][..count]
 }
 

@@ -350,9 +350,9 @@ test "a damaged dump fails, even if a permitted convention matches its whole pic
     with scenarios {
   (contents, scenes, line) = each(
     (
-      "P1 1 1 0 done",
-      1,
-      "1 of 1 scene: there's more after picture 1, which should be the last (at byte 9)",
+      "P1 1 1 0 P1 1 1 0 done",
+      2,
+      "1 of 2 scenes: there's more after picture 2, which should be the last (at byte 18)",
     ),
     (
       "P1 1 1 0\n".repeat(1002),
@@ -435,6 +435,10 @@ fn damage_after(edit rng: random.Rng, pictures: [Picture], count: Int) -> (Text,
 
   name = "picture {count + 1}"
   if rng.chance(0.3) { return (whole, "{name} is missing (at byte {whole.size})") }
+  if rng.chance(0.5) {
+    no_header = "{name} doesn't begin with P1 or P4, a width and a height (at byte {whole.size})"
+    return ("{whole}Segmentation fault\n", no_header)
+  }
 
   // The next picture's last pixel is spoiled, and sound pictures follow it.
   start = (whole + dump.write(pictures[count])).trim_end()

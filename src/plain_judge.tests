@@ -168,14 +168,20 @@ pub fn judge(
   (has_passed, lines)
 }
 
-// Returns the lines of the report on a damaged dump, in a contest of 2 to 999 scenes.
+// Returns the lines of the report on a damaged dump, in a contest of 2 to 999 scenes. `earlier` are
+// the pictures that come before the damage.
 pub fn judge_damaged(
   name: Str,
   scenes: [Scene],
-  whole: [Picture],
+  earlier: [Picture],
   message: Str,
   permitted: [Convention],
 ) -> List<Text> {
+  var whole = copy earlier
+  if message.contains("doesn't begin with P1 or P4") or message.contains("there's more after") {
+    _ = whole.pop()
+  }
+
   if whole.is_empty() {
     return ["{name}: FAIL", "The dump can't be judged: {message}."]
   }

@@ -40,6 +40,14 @@ code=0
 expect_line "  Judged on 1 of 2 scenes: picture 2 has too few pixels (at byte $(wc -c < crashed))."
 expect_line '    (4095, 4095): expected 1, submitted 0'
 
+# It's also judged when stray bytes follow the next one, which then doesn't count.
+{ cat right wrong; echo '12 ms'; } > stray_bytes
+code=0
+"$PROGRAM" judge twice stray_bytes > report || code=$?
+[ "$code" = 1 ]
+expect_line "  Judged on 1 of 2 scenes: there's more after picture 2, which should be the last (at byte $(cat right wrong | wc -c))."
+expect_line '  Every pixel of 1 scene is explained by:'
+
 "$PROGRAM" scenes --count 1000 > scenes
 "$PROGRAM" draw scenes > good
 "$PROGRAM" draw scenes --as 'ends=neither' > bad
@@ -92,13 +100,13 @@ expect_line "  The dump can't be judged: it has more than 268,435,568 bytes."
 expect_line 'fits: PASS'
 
 # Whole pictures don't help a damaged dump that's over the limit, but they do at the limit.
-for name in damaged_fits damaged_runaway; do printf 'P1 2 3 000000 oops' > $name; done
+for name in damaged_fits damaged_runaway; do printf 'P1 2 3 000000 P1 1 1 0 oops' > $name; done
 python3 -c 'import os; limit = 2**28 + 16 * 7; os.truncate("damaged_fits", limit); os.truncate("damaged_runaway", limit + 1)'
 code=0
 "$PROGRAM" judge blank damaged_runaway damaged_fits > report || code=$?
 [ "$code" = 1 ]
 [ "$(sed -n 2p report)" = "  The dump can't be judged: it has more than 268,435,568 bytes." ]
-expect_line "  Judged on 1 of 2 scenes: picture 2 doesn't begin with P1 or P4, a width and a height (at byte 14)."
+expect_line "  Judged on 1 of 2 scenes: there's more after picture 2, which should be the last (at byte 23)."
 
 # The limit also stops a dump that has no end, and is damaged from its first byte.
 code=0
