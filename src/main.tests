@@ -37,6 +37,69 @@ test "scenes prints each of the seed's series in turn, at the size that's asked"
   })
 }
 
+test "the twentieth fixed scene is a steep line, and the random ones follow it" with scenarios {
+  stdout = """
+    scene 2 2
+    triangle 0.25 0.25 1 0.25 0.25 1
+    scene 3 3
+    triangle 0.5 0.5 2.5 0.5 0.5 2.5
+    scene 3 3
+    triangle 2.5 2.5 2.5 0.5 0.5 2.5
+    scene 3 3
+    triangle 0 0 2 0 0 2
+    scene 3 3
+    triangle 2 2 2 0 0 2
+    scene 3 1
+    line 0.5 0.5 2.5 0.5
+    scene 3 1
+    line 0 0 2 0
+    scene 5 3
+    line 0.5 0.5 4.5 2.5
+    scene 5 3
+    line 4.5 2.5 0.5 0.5
+    scene 5 3
+    line 0 0 4 2
+    scene 5 3
+    line 4 2 0 0
+    scene 3 2
+    line 0 0 3 2
+    scene 3 3
+    line 3 3 0 1
+    scene 3 2
+    line 0 1 3 1
+    scene 4 2
+    line 0 0 4 1
+    scene 4 1
+    line 0 1 4 -2
+    scene 4 4
+    triangle 0.75 0.75 3.75 0.75 0.75 3.75
+    scene 4 4
+    triangle 0.5 0.5 4.5 0.5 0.5 4.5
+    scene 4 3
+    triangle -1.75 -1.75 5.25 -0.75 -0.75 4.25
+    scene 3 5
+    line 0.5 0.5 2.5 4.5
+    scene 12 10
+    triangle 6.5 3.5 9.5 -1.5 0.5 1.5
+    scene 6 14
+    line 5 1 5 6
+
+    """
+  with_tool(() => {
+    expect run_command("scenes --count 2") == CommandResult { stdout }
+  })
+}
+
+test "a rasterizer that can't draw steep lines fails the fixed scenes" with scenarios {
+  with_tool(() => {
+    write_file("fixed", run_command("scenes --count 0").stdout)
+    write_file("lee", run_command("draw fixed --as slip=by-columns").stdout)
+    result = run_command("judge fixed lee")
+    expect result.exit_code == 1 and result.stdout.starts_with("lee: FAIL\n")
+    expect result.stdout.contains("\n      slip=by-columns: steep lines are drawn by columns too\n")
+  })
+}
+
 test "draw prints a dump under the convention that's named" with scenarios {
   with_tool(() => {
     expect run_command("draw scenes") == CommandResult { stdout: top_left_dump }
