@@ -1,5 +1,7 @@
 import ./convention { Convention, conventions }
+import ./family { Family }
 import ./reference
+import ./slip { Slip }
 
 // With whole-number vertices and centers at halves, no center is ever on an endpoint or on a level
 // edge. Some choices then make no difference to any scene.
@@ -15,15 +17,25 @@ fn without_idle_choices(convention: Convention) -> Convention {
   Convention { ..convention, edges, ends: :both }
 }
 
+fn probe_pixels(convention: Convention, slip: Slip? = none) -> List<u64> {
+  probes.flat_map(probe => reference.draw(probe, convention, slip).words)
+}
+
 test "the probes tell apart any two conventions that can differ" {
   var drawn_by = Map<List<u64>, Convention>()
   for convention in conventions {
-    pixels = probes.flat_map(probe => reference.draw(probe, convention).words)
     plain = without_idle_choices(convention)
-    expect drawn_by.get_or_insert(pixels, plain) == plain
+    expect drawn_by.get_or_insert(probe_pixels(convention), plain) == plain
   }
 
   expect drawn_by.size == Set.of(conventions.map(each => without_idle_choices(each))).size
+}
+
+test "no permitted convention passes the probes once it has a slip" {
+  permitted = Family.standard().members()
+  passing = Set.of(permitted.map(convention => probe_pixels(convention)))
+  unnoticed = Slip.all.filter(slip => permitted.any(each => passing.has(probe_pixels(each, slip))))
+  expect unnoticed == []
 }
 
 test "a random scene has shapes, and is no larger than was asked" (
