@@ -13,6 +13,7 @@ None.
 7. Reading never goes on without taking in more of the dump.
 8. If my dump is damaged, the fits, counts, scene and mismatches that I'm shown are those that my whole pictures get against their scenes alone. The picture just before a bad header, or before more output at the end, isn't whole, and never counts for or against a fit.
 9. If `judge` exits with 0 or 1, every report was written in full.
+10. No convention that's permitted by default passes the fixed scenes once it has a slip.
 
 ## Other rules
 - One convention covers both lines and triangles, so they have to share their centers and their rounding of vertices. Only the slips `line-floor` and `line-nearest` set lines apart.

@@ -5,7 +5,8 @@ import ./scene { Point, Scene, Shape, subpixels }
 
 const probe_text: [u8] = embed "probes.txt"
 
-// These alone tell apart any two conventions that can differ, so no seed lets a mistake through.
+// These alone tell apart any two conventions that can differ, and catch every slip, so no seed lets
+// a mistake through.
 pub const probes: List<Scene> = scene.parse(probe_text) catch e { panic("probes.txt: {e}") }
 
 type Theme = ties | fractions | sliver | clipped | tiny

@@ -51,3 +51,7 @@ scene 4 4
 triangle 0.5 0.5 4.5 0.5 0.5 4.5
 scene 4 3
 triangle -1.75 -1.75 5.25 -0.75 -0.75 4.25
+
+# A line that's taller than it's wide
+scene 3 5
+line 0.5 0.5 2.5 4.5

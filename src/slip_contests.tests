@@ -7,8 +7,9 @@ pub fn contests() -> List<Contest> {
   [upside_down(), on_top(), stray_pixel(), tied_slips(), half_as_many(), weak_fit()]
 }
 
+// The owner gave these contests the first 19 fixed scenes.
 fn probes_and_more() -> Text {
-  generator.probes.map(probe => probe.text()).join("")
+  generator.probes[..19].map(probe => probe.text()).join("")
     + "scene 3 5\nline 0.75 0.25 2.25 4.75\nscene 4 4\ntriangle 0 0 0 4 4 0\n"
 }
 
