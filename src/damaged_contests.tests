@@ -15,6 +15,8 @@ pub fn contests() -> List<Contest> {
     filled_by_a_timing(),
     last_filled_by_a_timing(),
     more_after_the_only_one(),
+    width_joined_to_p1(),
+    joined_in_a_later_picture(),
   ]
 }
 
@@ -416,4 +418,58 @@ fn more_after_the_only_one() -> Contest {
 
     """
   Contest { scenes, dumps: [("ed.pbm", ed)], reports }
+}
+
+// A width that runs on from P1 or P4 is refused, but a comment can part them.
+fn width_joined_to_p1() -> Contest {
+  scenes = "scene 2 1\nline 0.5 0.5 1.5 0.5\n"
+  flo = "P12 1 11\n"
+  gus = "P42 1\n@"
+  hal = "P1# mine\n2 1 11\n"
+  reports = """
+    flo.pbm: FAIL
+      The dump can't be judged: picture 1 doesn't begin with P1 or P4, a width and a height (at byte 2).
+
+    gus.pbm: FAIL
+      The dump can't be judged: picture 1 doesn't begin with P1 or P4, a width and a height (at byte 2).
+
+    hal.pbm: PASS
+      Every pixel of 1 scene is explained by:
+        centers=half vertices=exact edges=top-left,top-right,bottom-left,bottom-right rounding=high,low,start,end,even ends=both
+        centers=half vertices=exact edges=top-left,top-right,bottom-left,bottom-right rounding=floor,cast ends=both (not permitted)
+        centers=half vertices=exact edges=inclusive,exclusive rounding=any ends=both (not permitted)
+        centers=half vertices=even edges=any rounding=high,start,end,even,cast ends=any (not permitted)
+        centers=integer vertices=floor,truncate edges=any rounding=any ends=both (not permitted)
+        centers=integer vertices=even edges=any rounding=any ends=both,start (not permitted)
+        (330 combinations fit equally well.)
+
+
+    """
+  Contest { scenes, dumps: [("flo.pbm", flo), ("gus.pbm", gus), ("hal.pbm", hal)], reports }
+}
+
+// That's a bad header, so the picture before it doesn't count.
+fn joined_in_a_later_picture() -> Contest {
+  scenes = """
+    scene 3 3
+    triangle 0.5 0.5 2.5 0.5 0.5 2.5
+    scene 3 1
+    line 0.5 0.5 1.5 0.5
+    scene 1 1
+    """
+  ivy = "P1 3 3 110 100 000 P1 3 1 110 P11 1 0\n"
+  reports = """
+    ivy.pbm: FAIL
+      Judged on 1 of 3 scenes: picture 3 doesn't begin with P1 or P4, a width and a height (at byte 32).
+      Every pixel of 1 scene is explained by:
+        centers=half vertices=exact edges=top-left rounding=high,low,start,end,even ends=both,start,end
+        centers=half vertices=exact edges=top-left rounding=high,low,start,end,even ends=neither (not permitted)
+        centers=half vertices=exact edges=top-left rounding=floor,cast ends=any (not permitted)
+        centers=half vertices=floor,truncate,even edges=top-right,bottom-right,inclusive rounding=any ends=any (not permitted)
+        centers=integer vertices=floor,truncate,even edges=top-left rounding=any ends=any (not permitted)
+        (364 combinations fit equally well.)
+
+
+    """
+  Contest { scenes, dumps: [("ivy.pbm", ivy)], reports }
 }
