@@ -72,6 +72,19 @@ test complaint {
   "P1 2 1 10 P1 1 1 11" => "there's more after picture 2, which should be the last (at byte 18)"
 }
 
+test "only white space or a comment can come after P1 or P4" {
+  kind = each("P1", "P4")
+  for byte in 0..256 {
+    bytes = concat([kind, [u8(byte)], if byte == '#' { "\n" } else { "" }, "1 1 1"])
+    damage = read_dump(bytes, canvases([(1, 1)])).damage
+    if byte is ' ' | '\t'..='\r' | '#' {
+      expect damage is none
+    } else {
+      expect damage == Damage { scene: 0, offset: 2, problem: :bad_header }
+    }
+  }
+}
+
 test "a comment that ends at CR doesn't hide the pixels after it" {
   expect complaint("P1 2 1 10 P1 1 1 1#\r1")
     == "there's more after picture 2, which should be the last (at byte 20)"

@@ -54,9 +54,10 @@ pub spec fn with_digits(number: Int, bytes: [u8], at: Int) -> Int {
 // The value of the next number after `at`. If there's none, it's 0, which is no scene's side.
 pub spec fn number_at(bytes: [u8], at: Int) -> Int { with_digits(0, bytes, blanks_end(bytes, at)) }
 
-// Whether a number comes next after `at`, and isn't too large to be read.
+// Whether white space or a comment starts at `at`, and then a number that isn't too large to read.
 pub spec fn has_number(bytes: [u8], at: Int) -> Bool {
-  '0' <= byte_at(bytes, blanks_end(bytes, at)) <= '9' and number_at(bytes, at) <= Int.max_value()
+  start = blanks_end(bytes, at)
+  start > at and '0' <= byte_at(bytes, start) <= '9' and number_at(bytes, at) <= Int.max_value()
 }
 
 // In the rest of these, a picture's header starts at `at`, and P4 is the raw form.
