@@ -331,6 +331,7 @@ fn skip_comment(edit input: io.Reader) fails io.Error {
   }
 }
 
+// Reads a width or a height, which has to come after white space or a comment.
 fn read_number(edit input: io.Reader) -> Int fails Problem | io.Error {
   spec from = (old input).position()
   claim is_same_file(input, old input)
@@ -345,7 +346,9 @@ fn read_number(edit input: io.Reader) -> Int fails Problem | io.Error {
     }
   }
 
-  if skip_blanks(edit input) is not some('0'..='9') { fail Problem.bad_header }
+  start = input.position()
+  next = skip_blanks(edit input)
+  if input.position() == start or next is not some('0'..='9') { fail Problem.bad_header }
 
   var number = 0
   while peek(edit input) is some(byte) and byte.is_digit() {
