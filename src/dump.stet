@@ -124,6 +124,7 @@ pub fn parse(edit input: io.Reader, scenes: [Scene]) -> Dump fails io.Error {
 
   var pictures = List<Picture>()
   for i, scene in scenes {
+    // Each scene so far has its picture, and the reader is just past the last of those.
     invariant is_same_file(input, old input) and fits(pictures, scenes[..i])
     invariant every bytes: List<u8> {
       if has_bytes(old input, bytes) {
@@ -132,20 +133,7 @@ pub fn parse(edit input: io.Reader, scenes: [Scene]) -> Dump fails io.Error {
       }
     }
 
-    spec from = input.position()
     drawn = read_picture(edit input, scene) catch Problem(problem) {
-      prove every bytes: List<u8> {
-        if has_bytes(old input, bytes) {
-          not pbm.has_picture(bytes, pbm.blanks_end(bytes, from), scene)
-        }
-      }
-
-      prove every bytes: List<u8> {
-        if has_bytes(old input, bytes) {
-          pbm.blanks_end(bytes, from) == pbm.picture_start(bytes, scenes, i)
-        }
-      }
-
       prove every bytes: List<u8> {
         if has_bytes(old input, bytes) {
           not pbm.has_picture(bytes, pbm.picture_start(bytes, scenes, i), scenes[i])
