@@ -3,11 +3,13 @@ import random
 import ./picture { Side }
 import ./scene { Point, Scene, Shape, subpixels }
 
-const probe_text: [u8] = embed "probes.txt"
+const fixed_text: [u8] = embed "fixed_scenes.txt"
 
 // These alone tell apart any two conventions that can differ, and catch every slip, so no seed lets
 // a mistake through.
-pub const probes: List<Scene> = scene.parse(probe_text) catch e { panic("probes.txt: {e}") }
+pub const fixed_scenes: List<Scene> = scene.parse(fixed_text) catch e {
+  panic("fixed_scenes.txt: {e}")
+}
 
 type Theme = ties | fractions | sliver | clipped | tiny
 

@@ -17,24 +17,24 @@ fn without_idle_choices(convention: Convention) -> Convention {
   Convention { ..convention, edges, ends: :both }
 }
 
-fn probe_pixels(convention: Convention, slip: Slip? = none) -> List<u64> {
-  probes.flat_map(probe => reference.draw(probe, convention, slip).words)
+fn fixed_pixels(convention: Convention, slip: Slip? = none) -> List<u64> {
+  fixed_scenes.flat_map(fixed => reference.draw(fixed, convention, slip).words)
 }
 
-test "the probes tell apart any two conventions that can differ" {
+test "the fixed scenes tell apart any two conventions that can differ" {
   var drawn_by = Map<List<u64>, Convention>()
   for convention in conventions {
     plain = without_idle_choices(convention)
-    expect drawn_by.get_or_insert(probe_pixels(convention), plain) == plain
+    expect drawn_by.get_or_insert(fixed_pixels(convention), plain) == plain
   }
 
   expect drawn_by.size == Set.of(conventions.map(each => without_idle_choices(each))).size
 }
 
-test "no permitted convention passes the probes once it has a slip" {
+test "no permitted convention passes the fixed scenes once it has a slip" {
   permitted = Family.standard().members()
-  passing = Set.of(permitted.map(convention => probe_pixels(convention)))
-  unnoticed = Slip.all.filter(slip => permitted.any(each => passing.has(probe_pixels(each, slip))))
+  passing = Set.of(permitted.map(convention => fixed_pixels(convention)))
+  unnoticed = Slip.all.filter(slip => permitted.any(each => passing.has(fixed_pixels(each, slip))))
   expect unnoticed == []
 }
 

@@ -114,7 +114,7 @@ fn run(command: Command) -> u8 {
 
 fn print_scenes(options: SceneOptions) {
   io.with_stdout(add => {
-    for probe in generator.probes { add(probe.text()) }
+    for fixed in generator.fixed_scenes { add(fixed.text()) }
     for i in 0..options.count {
       add(generator.random_scene(options.seed, i, options.size).text())
     }

@@ -17,11 +17,11 @@ fn refusal(message: Str) -> CommandResult {
   CommandResult { exit_code: 2, stderr: "rasterjudge: {message}\n" }
 }
 
-test "scenes prints the probes, and then random scenes that the seed repeats" with scenarios {
+test "scenes prints the fixed scenes, and then random scenes that the seed repeats" with scenarios {
   with_tool(() => {
     printed = run_command("scenes --seed 7 --count 30").stdout
-    expect scene.parse(printed).size == generator.probes.size + 30
-    expect scene.parse(run_command("scenes --count 0").stdout) == generator.probes
+    expect scene.parse(printed).size == generator.fixed_scenes.size + 30
+    expect scene.parse(run_command("scenes --count 0").stdout) == generator.fixed_scenes
     expect run_command("scenes --seed 7 --count 30").stdout == printed
     expect run_command("scenes --seed 8 --count 30").stdout != printed
     expect run_command("scenes --size 4097").exit_code == 2
@@ -31,9 +31,9 @@ test "scenes prints the probes, and then random scenes that the seed repeats" wi
 test "scenes prints each of the seed's series in turn, at the size that's asked" with scenarios {
   with_tool(() => {
     expect scene.parse(run_command("scenes").stdout)
-      == generator.probes + List.filled_by(200, i => generator.random_scene(1, i, 16))
+      == generator.fixed_scenes + List.filled_by(200, i => generator.random_scene(1, i, 16))
     expect scene.parse(run_command("scenes --seed 7 --count 30 --size 99").stdout)
-      == generator.probes + List.filled_by(30, i => generator.random_scene(7, i, 99))
+      == generator.fixed_scenes + List.filled_by(30, i => generator.random_scene(7, i, 99))
   })
 }
 
@@ -473,7 +473,7 @@ test "a contest's reports are those of a plain judge" (seed: u64) with scenarios
   permit = ["centers=any", "edges=inclusive", "vertices=any", "ends=neither,end"][rng.below(4)]
   scenes = List.filled_by(rng.between(2, 4), _ => {
     if rng.chance(0.5) {
-      generator.probes[rng.below(generator.probes.size)]
+      generator.fixed_scenes[rng.below(generator.fixed_scenes.size)]
     } else {
       generator.random_scene(seed, rng.below(70), 4)
     }
@@ -552,7 +552,7 @@ test "a tie of just two conventions is counted" with scenarios {
   set_time_limit(120s)
 
   // With no lines in the scenes, both of the permitted conventions are as close.
-  scenes = generator.probes[1..3]
+  scenes = generator.fixed_scenes[1..3]
   pictures = scenes.map(made => reference.draw(made, Convention { edges: :inclusive }))
   with_tool(
     () => check_contest(

@@ -76,7 +76,7 @@ test "slips are scored for 64 dumps at a time, and not for those that a conventi
     == List.filled_by(128, i => i % 2 * 13)
 }
 
-expect score_all(generator.probes, []).is_empty()
+expect score_all(generator.fixed_scenes, []).is_empty()
 
 test "a batch has over a thousand ordinary dumps, and just one that's too large to share" {
   expect batch_size(List.filled_by(1000, i => generator.random_scene(1, i, 16))) > 1000

@@ -8,8 +8,8 @@ pub fn contests() -> List<Contest> {
 }
 
 // The owner gave these contests the first 19 fixed scenes.
-fn probes_and_more() -> Text {
-  generator.probes[..19].map(probe => probe.text()).join("")
+fn fixed_and_more() -> Text {
+  generator.fixed_scenes[..19].map(fixed => fixed.text()).join("")
     + "scene 3 5\nline 0.75 0.25 2.25 4.75\nscene 4 4\ntriangle 0 0 0 4 4 0\n"
 }
 
@@ -58,7 +58,7 @@ fn upside_down() -> Contest {
 
 
     """
-  Contest { scenes: probes_and_more(), dumps: [("ann.pbm", ann), ("bob.pbm", bob)], reports }
+  Contest { scenes: fixed_and_more(), dumps: [("ann.pbm", ann), ("bob.pbm", bob)], reports }
 }
 
 // A slip can be on top of a mistake, or of a permitted convention.
@@ -126,7 +126,7 @@ fn on_top() -> Contest {
 
 
     """
-  Contest { scenes: probes_and_more(), dumps: [("cy.pbm", cy), ("di.pbm", di)], reports }
+  Contest { scenes: fixed_and_more(), dumps: [("cy.pbm", cy), ("di.pbm", di)], reports }
 }
 
 // A slip that leaves pixels wrong is what the scene is shown against.
@@ -162,7 +162,7 @@ fn stray_pixel() -> Contest {
 
 
     """
-  Contest { scenes: probes_and_more(), dumps: [("ed.pbm", ed)], reports }
+  Contest { scenes: fixed_and_more(), dumps: [("ed.pbm", ed)], reports }
 }
 
 // Each slip that ties has its own line.
@@ -358,5 +358,5 @@ fn weak_fit() -> Contest {
 
 
     """
-  Contest { scenes: probes_and_more(), dumps: [("ivy.pbm", ivy), ("jo.pbm", jo)], reports }
+  Contest { scenes: fixed_and_more(), dumps: [("ivy.pbm", ivy), ("jo.pbm", jo)], reports }
 }

@@ -1,5 +1,5 @@
 import ./convention { conventions }
-import ./generator { probes }
+import ./generator { fixed_scenes }
 import ./scene { parse }
 
 fn drawn(scenes: [Scene], convention: Convention) -> List<Picture> {
@@ -15,12 +15,13 @@ fn judge(
   decide(scenes, pictures, scores[0], scoring.score_slips(scenes, [pictures], scores)[0], permitted)
 }
 
-test "on the probes, every permitted convention passes as itself, and every mistake is found and fails" {
+test "on the fixed scenes, a permitted convention passes as itself, and a mistake is found and fails" {
   set_time_limit(120s)
   standard = Family.standard()
-  all_scores = scoring.score_all(probes, conventions.map(convention => drawn(probes, convention)))
+  all_scores =
+    scoring.score_all(fixed_scenes, conventions.map(convention => drawn(fixed_scenes, convention)))
   for i, convention in conventions {
-    verdict = decide(probes, drawn(probes, convention), all_scores[i], [], standard)
+    verdict = decide(fixed_scenes, drawn(fixed_scenes, convention), all_scores[i], [], standard)
     expect verdict.best.mismatches == 0 and verdict.best.conventions.has(convention)
     if standard.has(convention) {
       expect verdict.best.conventions == [convention] and verdict.outcome == :passed(convention)
@@ -37,8 +38,8 @@ test "one stray pixel fails, and is the mismatch that's reported" (
   index: u8,
   position: u8,
 ) {
-  // With the probes three times over, no other convention comes as close.
-  scenes = probes + probes + probes
+  // With the fixed scenes three times over, no other convention comes as close.
+  scenes = fixed_scenes + fixed_scenes + fixed_scenes
   var pictures = drawn(scenes, convention)
   at = Int(index) % scenes.size
   edit spoiled = pictures[at]
@@ -72,13 +73,14 @@ test "the scene that's shown has the fewest shapes, then the smallest canvas, th
 test "the contest decides what's permitted" {
   overlapping = Convention { edges: :inclusive }
   permitted = Family.of(overlapping)
-  expect judge(probes, drawn(probes, overlapping), permitted).outcome == :passed(overlapping)
-  expect judge(probes, drawn(probes, Convention {}), permitted).outcome is :failed(_)
+  expect judge(fixed_scenes, drawn(fixed_scenes, overlapping), permitted).outcome
+    == :passed(overlapping)
+  expect judge(fixed_scenes, drawn(fixed_scenes, Convention {}), permitted).outcome is :failed(_)
 }
 
 test "each slip is found, on top of a permitted convention or a mistake" {
   set_time_limit(120s)
-  scenes = probes + List.filled_by(60, i => generator.random_scene(1, i, 16))
+  scenes = fixed_scenes + List.filled_by(60, i => generator.random_scene(1, i, 16))
   (convention, slip) = (each(Convention {}, Convention { edges: :exclusive }), each(Slip.all))
   verdict = judge(scenes, scenes.map(scene => reference.draw(scene, convention, slip)))
   expect verdict.slipped is [only]
