@@ -2,14 +2,12 @@
 import random
 import server/scenarios { CommandResult, run_command, write_file }
 import ./convention { conventions }
-import ./damaged_contests
 import ./plain_judge
-import ./slip_contests { Contest }
 
 const two_scenes = "scene 3 3\ntriangle 0.5 0.5 2.5 0.5 0.5 2.5\nscene 3 1\nline 0.5 0.5 2.5 0.5\n"
 const top_left_dump = "P1\n3 3\n110\n100\n000\nP1\n3 1\n111\n"
 
-fn with_tool(steps: fn()) {
+pub fn with_tool(steps: fn()) {
   scenarios.run(main, autostart: false, files: [("scenes", two_scenes)], steps)
 }
 
@@ -390,23 +388,6 @@ test "in a contest with many slips, each entrant gets the report that they would
     expect run_command("judge scenes {"{kinds.join(" ")} ".repeat(50)}")
       == CommandResult { exit_code: 1, stdout: alone.join("").repeat(50) }
   })
-}
-
-fn check_reports(contest: Contest) {
-  with_tool(() => {
-    for (name, contents) in contest.dumps { write_file(name, contents) }
-    names = contest.dumps.map(((name, _)) => name).join(" ")
-    expect run_command("judge - {names} {contest.options}", input: contest.scenes)
-      == CommandResult { exit_code: 1, stdout: contest.reports }
-  })
-}
-
-test "contests with slips get the reports that the owner asked for" with scenarios {
-  check_reports(each(slip_contests.contests()))
-}
-
-test "contests with damaged dumps get the reports that the owner asked for" with scenarios {
-  check_reports(each(damaged_contests.contests()))
 }
 
 test "a damaged dump fails, even if a permitted convention matches its whole pictures"

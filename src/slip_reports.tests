@@ -1,20 +1,9 @@
-// Contests with slips, and the exact reports that the owner asked for. main.tests runs them.
-import ./generator
+// The reports on dumps that a slip explains best.
+import server/scenarios
+import ./contest { Contest, check_reports, varied_scenes }
 
-pub data Contest { scenes: Text, dumps: List<(Text, Text)>, reports: Text, options: Text = "" }
-
-pub fn contests() -> List<Contest> {
-  [upside_down(), on_top(), stray_pixel(), tied_slips(), half_as_many(), weak_fit()]
-}
-
-// The owner gave these contests the first 19 fixed scenes.
-fn fixed_and_more() -> Text {
-  generator.fixed_scenes[..19].map(fixed => fixed.text()).join("")
-    + "scene 3 5\nline 0.75 0.25 2.25 4.75\nscene 4 4\ntriangle 0 0 0 4 4 0\n"
-}
-
-// An entrant who draws upside down is blamed for nothing else, and the next one still passes.
-fn upside_down() -> Contest {
+test "an entrant who draws upside down is blamed for nothing else, and the next passes"
+    with scenarios {
   ann = """
     P1 2 2 00 10  P1 3 3 000 100 110  P1 3 3 000 010 000  P1 3 3 000 000 100  P1 3 3 000 110 010
     P1 3 1 111  P1 3 1 110  P1 5 3 00011 01100 10000  P1 5 3 00011 01100 10000
@@ -58,11 +47,14 @@ fn upside_down() -> Contest {
 
 
     """
-  Contest { scenes: fixed_and_more(), dumps: [("ann.pbm", ann), ("bob.pbm", bob)], reports }
+  check_reports(Contest {
+    scenes: varied_scenes(),
+    dumps: [("ann.pbm", ann), ("bob.pbm", bob)],
+    reports,
+  })
 }
 
-// A slip can be on top of a mistake, or of a permitted convention.
-fn on_top() -> Contest {
+test "a slip can be on top of a mistake, or of a permitted convention" with scenarios {
   cy = """
     P1 2 2 10 00  P1 3 3 111 110 100  P1 3 3 000 000 000  P1 3 3 110 100 000  P1 3 3 000 000 000
     P1 3 1 111  P1 3 1 110  P1 5 3 10000 01100 00011  P1 5 3 10000 01100 00011
@@ -126,11 +118,14 @@ fn on_top() -> Contest {
 
 
     """
-  Contest { scenes: fixed_and_more(), dumps: [("cy.pbm", cy), ("di.pbm", di)], reports }
+  check_reports(Contest {
+    scenes: varied_scenes(),
+    dumps: [("cy.pbm", cy), ("di.pbm", di)],
+    reports,
+  })
 }
 
-// A slip that leaves pixels wrong is what the scene is shown against.
-fn stray_pixel() -> Contest {
+test "a slip that leaves pixels wrong is what the scene is shown against" with scenarios {
   ed = """
     P1 2 2 10 01  P1 3 3 110 100 000  P1 3 3 000 010 000  P1 3 3 100 000 000  P1 3 3 010 110 000
     P1 3 1 000  P1 3 1 000  P1 5 3 00000 00000 00000  P1 5 3 00000 00000 00000
@@ -162,11 +157,10 @@ fn stray_pixel() -> Contest {
 
 
     """
-  Contest { scenes: fixed_and_more(), dumps: [("ed.pbm", ed)], reports }
+  check_reports(Contest { scenes: varied_scenes(), dumps: [("ed.pbm", ed)], reports })
 }
 
-// Each slip that ties has its own line.
-fn tied_slips() -> Contest {
+test "each slip that ties has its own line" with scenarios {
   flo = "P1 4 4 0000 0000 0000 0000"
   reports = """
     flo.pbm: FAIL
@@ -213,11 +207,14 @@ fn tied_slips() -> Contest {
 
 
     """
-  Contest { scenes: "scene 4 4\ntriangle -2 -2 20 -2 -2 20\n", dumps: [("flo.pbm", flo)], reports }
+  check_reports(Contest {
+    scenes: "scene 4 4\ntriangle -2 -2 20 -2 -2 20\n",
+    dumps: [("flo.pbm", flo)],
+    reports,
+  })
 }
 
-// A slip isn't named at exactly half as many wrong pixels, but is at fewer.
-fn half_as_many() -> Contest {
+test "a slip isn't named at exactly half as many wrong pixels, but is at fewer" with scenarios {
   gus = "P1 3 3 000 000 000  P1 4 4 1111 1111 1111 1111  P1 20 1 11111111100000000000"
   hal = "P1 3 3 000 000 000  P1 4 4 1111 1111 1111 1111  P1 20 1 11111111000000000000"
   reports = """
@@ -277,15 +274,14 @@ fn half_as_many() -> Contest {
 
 
     """
-  Contest {
+  check_reports(Contest {
     scenes: "scene 3 3\ntriangle -2 -2 20 -2 -2 20\nscene 4 4\ntriangle -2 -2 -2 20 20 -2\nscene 20 1\n",
     dumps: [("gus.pbm", gus), ("hal.pbm", hal)],
     reports,
-  }
+  })
 }
 
-// A mistake that fits only a little better is listed, and isn't spelled out.
-fn weak_fit() -> Contest {
+test "a mistake that fits only a little better is listed, and isn't spelled out" with scenarios {
   ivy = """
     P1 2 2 10 00  P1 3 3 110 100 000  P1 3 3 000 010 000  P1 3 3 100 000 000  P1 3 3 010 110 000
     P1 3 1 010  P1 3 1 110  P1 5 3 00000 01100 00010  P1 5 3 00000 01100 00010
@@ -358,5 +354,9 @@ fn weak_fit() -> Contest {
 
 
     """
-  Contest { scenes: fixed_and_more(), dumps: [("ivy.pbm", ivy), ("jo.pbm", jo)], reports }
+  check_reports(Contest {
+    scenes: varied_scenes(),
+    dumps: [("ivy.pbm", ivy), ("jo.pbm", jo)],
+    reports,
+  })
 }

@@ -1,24 +1,6 @@
-// Contests with damaged dumps, and the exact reports that the owner asked for. main.tests runs
-// them.
-import ./slip_contests { Contest }
-
-pub fn contests() -> List<Contest> {
-  [
-    missing_picture(),
-    slipped_and_cut_off(),
-    more_after_the_last(),
-    wrong_size(),
-    no_whole_picture(),
-    own_permit(),
-    side_by_side(),
-    headers_with_cr_lf(),
-    filled_by_a_timing(),
-    last_filled_by_a_timing(),
-    more_after_the_only_one(),
-    width_joined_to_p1(),
-    joined_in_a_later_picture(),
-  ]
-}
+// The reports on damaged dumps.
+import server/scenarios
+import ./contest { Contest, check_reports }
 
 const three_scenes = """
   scene 3 3
@@ -29,8 +11,7 @@ const three_scenes = """
   line -3 0.5 1.5 0.5
   """
 
-// The last picture is missing, and the two before it name the mistake.
-fn missing_picture() -> Contest {
+test "if the last picture is missing, those before it still name the mistake" with scenarios {
   ann = "P1\n3 3\n111\n110\n100\nP1\n3 1\n111\n"
   reports = """
     ann.pbm: FAIL
@@ -68,11 +49,10 @@ fn missing_picture() -> Contest {
 
 
     """
-  Contest { scenes: three_scenes, dumps: [("ann.pbm", ann)], reports }
+  check_reports(Contest { scenes: three_scenes, dumps: [("ann.pbm", ann)], reports })
 }
 
-// A slip is found too.
-fn slipped_and_cut_off() -> Contest {
+test "a slip is found in a dump that's cut off" with scenarios {
   scenes = """
     scene 2 2
     triangle 0.25 0.25 1 0.25 0.25 1
@@ -118,11 +98,10 @@ fn slipped_and_cut_off() -> Contest {
 
 
     """
-  Contest { scenes, dumps: [("bob.pbm", bob)], reports }
+  check_reports(Contest { scenes, dumps: [("bob.pbm", bob)], reports })
 }
 
-// The entrant prints a timing at the end, so their last picture doesn't count.
-fn more_after_the_last() -> Contest {
+test "the last picture doesn't count if a timing is printed after it" with scenarios {
   scenes = """
     scene 3 3
     triangle 0.5 0.5 2.5 0.5 0.5 2.5
@@ -143,11 +122,10 @@ fn more_after_the_last() -> Contest {
 
 
     """
-  Contest { scenes, dumps: [("cy.pbm", cy)], reports }
+  check_reports(Contest { scenes, dumps: [("cy.pbm", cy)], reports })
 }
 
-// The third picture looks sound, but comes after the damage.
-fn wrong_size() -> Contest {
+test "a picture after one of the wrong size doesn't count, even if it looks sound" with scenarios {
   di = "P1\n3 3\n111\n110\n100\nP1\n1 3\n0\n0\n0\nP1\n2 2\n00\n11\n"
   reports = """
     di.pbm: FAIL
@@ -185,11 +163,10 @@ fn wrong_size() -> Contest {
 
 
     """
-  Contest { scenes: three_scenes, dumps: [("di.pbm", di)], reports }
+  check_reports(Contest { scenes: three_scenes, dumps: [("di.pbm", di)], reports })
 }
 
-// There's nothing to judge.
-fn no_whole_picture() -> Contest {
+test "a dump with no whole picture can't be judged" with scenarios {
   ed = "P1\n3 3\n111\n11"
   flo = ""
   reports = """
@@ -201,11 +178,14 @@ fn no_whole_picture() -> Contest {
 
 
     """
-  Contest { scenes: three_scenes, dumps: [("ed.pbm", ed), ("flo.pbm", flo)], reports }
+  check_reports(Contest {
+    scenes: three_scenes,
+    dumps: [("ed.pbm", ed), ("flo.pbm", flo)],
+    reports,
+  })
 }
 
-// `--permit` holds for a damaged dump too.
-fn own_permit() -> Contest {
+test "--permit holds for a damaged dump too" with scenarios {
   gus = "P1 3 3 110 100 000 P1 3 1 111 P1 2 2 11 0x"
   reports = """
     gus.pbm: FAIL
@@ -238,16 +218,15 @@ fn own_permit() -> Contest {
 
 
     """
-  Contest {
+  check_reports(Contest {
     scenes: three_scenes,
     dumps: [("gus.pbm", gus)],
     reports,
     options: "--permit 'centers=half ends=start'",
-  }
+  })
 }
 
-// Dumps of different lengths are judged together, and the undamaged one passes.
-fn side_by_side() -> Contest {
+test "dumps of different lengths are judged together, and the undamaged one passes" with scenarios {
   hal = "P1 3 3 110 100 001 P1 3 1 1"
   ivy = "P1\n3 3\n110\n100\n000\nP1\n3 1\n111\nP1\n2 2\n11\n00\n"
   jo = "P1 3 3 110 100 000 P1 3 1 000 Segmentation fault\n"
@@ -297,15 +276,15 @@ fn side_by_side() -> Contest {
 
 
     """
-  Contest {
+  check_reports(Contest {
     scenes: three_scenes,
     dumps: [("hal.pbm", hal), ("ivy.pbm", ivy), ("jo.pbm", jo)],
     reports,
-  }
+  })
 }
 
-// The LF is read as the first row, which leaves the real one in front of the next header.
-fn headers_with_cr_lf() -> Contest {
+test "a P4 picture whose header ends in CR LF isn't judged" with scenarios {
+  // The LF is read as the first row, which leaves the real one in front of the next header.
   scenes = """
     scene 8 1
     line 2.5 0.5 5.5 0.5
@@ -319,11 +298,11 @@ fn headers_with_cr_lf() -> Contest {
 
 
     """
-  Contest { scenes, dumps: [("ann.pbm", ann)], reports }
+  check_reports(Contest { scenes, dumps: [("ann.pbm", ann)], reports })
 }
 
-// The second picture stops a pixel short, and the 1 of `12 ms` fills it up.
-fn filled_by_a_timing() -> Contest {
+test "a picture that a timing fills up doesn't count" with scenarios {
+  // The second picture stops a pixel short, and the 1 of `12 ms` fills it up.
   scenes = """
     scene 3 3
     triangle 0.5 0.5 2.5 0.5 0.5 2.5
@@ -368,11 +347,10 @@ fn filled_by_a_timing() -> Contest {
 
 
     """
-  Contest { scenes, dumps: [("bob.pbm", bob)], reports }
+  check_reports(Contest { scenes, dumps: [("bob.pbm", bob)], reports })
 }
 
-// The same happens to the last picture. A dump that's just cut off is judged on as many.
-fn last_filled_by_a_timing() -> Contest {
+test "a last picture that a timing fills up counts no more than one that's cut off" with scenarios {
   scenes = """
     scene 3 3
     triangle 0.5 0.5 2.5 0.5 0.5 2.5
@@ -404,11 +382,10 @@ fn last_filled_by_a_timing() -> Contest {
 
 
     """
-  Contest { scenes, dumps: [("cy.pbm", cy), ("di.pbm", di)], reports }
+  check_reports(Contest { scenes, dumps: [("cy.pbm", cy), ("di.pbm", di)], reports })
 }
 
-// The only picture doesn't count, so there's nothing to judge.
-fn more_after_the_only_one() -> Contest {
+test "a dump with more after its only picture can't be judged" with scenarios {
   scenes = "scene 3 1\nline 0.5 0.5 1.5 0.5\n"
   ed = "P1 3 1 110\ndone in 3 ms\n"
   reports = """
@@ -417,11 +394,10 @@ fn more_after_the_only_one() -> Contest {
 
 
     """
-  Contest { scenes, dumps: [("ed.pbm", ed)], reports }
+  check_reports(Contest { scenes, dumps: [("ed.pbm", ed)], reports })
 }
 
-// A width that runs on from P1 or P4 is refused, but a comment can part them.
-fn width_joined_to_p1() -> Contest {
+test "a width that runs on from P1 or P4 is refused, but a comment can part them" with scenarios {
   scenes = "scene 2 1\nline 0.5 0.5 1.5 0.5\n"
   flo = "P12 1 11\n"
   gus = "P42 1\n@"
@@ -445,11 +421,14 @@ fn width_joined_to_p1() -> Contest {
 
 
     """
-  Contest { scenes, dumps: [("flo.pbm", flo), ("gus.pbm", gus), ("hal.pbm", hal)], reports }
+  check_reports(Contest {
+    scenes,
+    dumps: [("flo.pbm", flo), ("gus.pbm", gus), ("hal.pbm", hal)],
+    reports,
+  })
 }
 
-// That's a bad header, so the picture before it doesn't count.
-fn joined_in_a_later_picture() -> Contest {
+test "a width that runs on from P1 costs the picture before it too" with scenarios {
   scenes = """
     scene 3 3
     triangle 0.5 0.5 2.5 0.5 0.5 2.5
@@ -471,5 +450,5 @@ fn joined_in_a_later_picture() -> Contest {
 
 
     """
-  Contest { scenes, dumps: [("ivy.pbm", ivy)], reports }
+  check_reports(Contest { scenes, dumps: [("ivy.pbm", ivy)], reports })
 }
