@@ -11,6 +11,16 @@ const three_scenes = """
   line -3 0.5 1.5 0.5
   """
 
+// What fits `110 100 000` when the first of those scenes is all that's judged.
+const top_left_ties = """
+      centers=half vertices=exact edges=top-left rounding=high,low,start,end,even ends=both,start,end
+      centers=half vertices=exact edges=top-left rounding=high,low,start,end,even ends=neither (not permitted)
+      centers=half vertices=exact edges=top-left rounding=floor,cast ends=any (not permitted)
+      centers=half vertices=floor,truncate,even edges=top-right,bottom-right,inclusive rounding=any ends=any (not permitted)
+      centers=integer vertices=floor,truncate,even edges=top-left rounding=any ends=any (not permitted)
+      (364 combinations fit equally well.)
+  """
+
 test "if the last picture is missing, those before it still name the mistake" with scenarios {
   ann = "P1\n3 3\n111\n110\n100\nP1\n3 1\n111\n"
   reports = """
@@ -113,12 +123,7 @@ test "the last picture doesn't count if a timing is printed after it" with scena
     cy.pbm: FAIL
       Judged on 1 of 2 scenes: there's more after picture 2, which should be the last (at byte 30).
       Every pixel of 1 scene is explained by:
-        centers=half vertices=exact edges=top-left rounding=high,low,start,end,even ends=both,start,end
-        centers=half vertices=exact edges=top-left rounding=high,low,start,end,even ends=neither (not permitted)
-        centers=half vertices=exact edges=top-left rounding=floor,cast ends=any (not permitted)
-        centers=half vertices=floor,truncate,even edges=top-right,bottom-right,inclusive rounding=any ends=any (not permitted)
-        centers=integer vertices=floor,truncate,even edges=top-left rounding=any ends=any (not permitted)
-        (364 combinations fit equally well.)
+    {top_left_ties}
 
 
     """
@@ -234,12 +239,7 @@ test "dumps of different lengths are judged together, and the undamaged one pass
     hal.pbm: FAIL
       Judged on 1 of 3 scenes: picture 2 has too few pixels (at byte 27).
       No convention explains every pixel. The best fit, with 1 pixel wrong, is:
-        centers=half vertices=exact edges=top-left rounding=high,low,start,end,even ends=both,start,end
-        centers=half vertices=exact edges=top-left rounding=high,low,start,end,even ends=neither (not permitted)
-        centers=half vertices=exact edges=top-left rounding=floor,cast ends=any (not permitted)
-        centers=half vertices=floor,truncate,even edges=top-right,bottom-right,inclusive rounding=any ends=any (not permitted)
-        centers=integer vertices=floor,truncate,even edges=top-left rounding=any ends=any (not permitted)
-        (364 combinations fit equally well.)
+    {top_left_ties}
 
       Compared with centers=half vertices=exact edges=top-left rounding=high ends=both,
       the simplest scene that disagrees is number 1:
@@ -267,12 +267,7 @@ test "dumps of different lengths are judged together, and the undamaged one pass
     jo.pbm: FAIL
       Judged on 1 of 3 scenes: picture 3 doesn't begin with P1 or P4, a width and a height (at byte 30).
       Every pixel of 1 scene is explained by:
-        centers=half vertices=exact edges=top-left rounding=high,low,start,end,even ends=both,start,end
-        centers=half vertices=exact edges=top-left rounding=high,low,start,end,even ends=neither (not permitted)
-        centers=half vertices=exact edges=top-left rounding=floor,cast ends=any (not permitted)
-        centers=half vertices=floor,truncate,even edges=top-right,bottom-right,inclusive rounding=any ends=any (not permitted)
-        centers=integer vertices=floor,truncate,even edges=top-left rounding=any ends=any (not permitted)
-        (364 combinations fit equally well.)
+    {top_left_ties}
 
 
     """
@@ -363,22 +358,12 @@ test "a last picture that a timing fills up counts no more than one that's cut o
     cy.pbm: FAIL
       Judged on 1 of 2 scenes: there's more after picture 2, which should be the last (at byte 29).
       Every pixel of 1 scene is explained by:
-        centers=half vertices=exact edges=top-left rounding=high,low,start,end,even ends=both,start,end
-        centers=half vertices=exact edges=top-left rounding=high,low,start,end,even ends=neither (not permitted)
-        centers=half vertices=exact edges=top-left rounding=floor,cast ends=any (not permitted)
-        centers=half vertices=floor,truncate,even edges=top-right,bottom-right,inclusive rounding=any ends=any (not permitted)
-        centers=integer vertices=floor,truncate,even edges=top-left rounding=any ends=any (not permitted)
-        (364 combinations fit equally well.)
+    {top_left_ties}
 
     di.pbm: FAIL
       Judged on 1 of 2 scenes: picture 2 has too few pixels (at byte 27).
       Every pixel of 1 scene is explained by:
-        centers=half vertices=exact edges=top-left rounding=high,low,start,end,even ends=both,start,end
-        centers=half vertices=exact edges=top-left rounding=high,low,start,end,even ends=neither (not permitted)
-        centers=half vertices=exact edges=top-left rounding=floor,cast ends=any (not permitted)
-        centers=half vertices=floor,truncate,even edges=top-right,bottom-right,inclusive rounding=any ends=any (not permitted)
-        centers=integer vertices=floor,truncate,even edges=top-left rounding=any ends=any (not permitted)
-        (364 combinations fit equally well.)
+    {top_left_ties}
 
 
     """
@@ -441,12 +426,7 @@ test "a width that runs on from P1 costs the picture before it too" with scenari
     ivy.pbm: FAIL
       Judged on 1 of 3 scenes: picture 3 doesn't begin with P1 or P4, a width and a height (at byte 32).
       Every pixel of 1 scene is explained by:
-        centers=half vertices=exact edges=top-left rounding=high,low,start,end,even ends=both,start,end
-        centers=half vertices=exact edges=top-left rounding=high,low,start,end,even ends=neither (not permitted)
-        centers=half vertices=exact edges=top-left rounding=floor,cast ends=any (not permitted)
-        centers=half vertices=floor,truncate,even edges=top-right,bottom-right,inclusive rounding=any ends=any (not permitted)
-        centers=integer vertices=floor,truncate,even edges=top-left rounding=any ends=any (not permitted)
-        (364 combinations fit equally well.)
+    {top_left_ties}
 
 
     """
