@@ -1,8 +1,5 @@
 // These tests run the real main on a simulated machine.
-import random
 import server/scenarios { CommandResult, run_command, write_file }
-import ./convention { conventions }
-import ./plain_judge
 
 const two_scenes = "scene 3 3\ntriangle 0.5 0.5 2.5 0.5 0.5 2.5\nscene 3 1\nline 0.5 0.5 2.5 0.5\n"
 const top_left_dump = "P1\n3 3\n110\n100\n000\nP1\n3 1\n111\n"
@@ -411,135 +408,4 @@ test "a damaged dump fails, even if a permitted convention matches its whole pic
     expect result.stdout.starts_with("kit: FAIL\n  Judged on {line}.\n  Every pixel of ")
     expect result.stdout.ends_with("    (1680 combinations fit equally well.)\n\n")
   })
-}
-
-// Judges the dumps in one run, and expects the plain judge's reports and exit code.
-fn check_contest(scenes: [Scene], dumps: [List<Picture>], permit: Str) {
-  permitted = Family.standard().amended(permit).members()
-  var command = "judge - --permit '{permit}'", lines = List<Text>(), exit_code = 0
-  for i, pictures in dumps {
-    name = "entrant{i}"
-    write_file(name, pictures.map(drawn => dump.write(drawn)).join(""))
-    command.add(" {name}")
-    (has_passed, wanted) = plain_judge.judge(name, scenes, pictures, permitted)
-    lines += wanted
-    if not has_passed { exit_code = 1 }
-  }
-
-  result = run_command(command, input: scenes.map(made => made.text()).join(""))
-  expect plain_judge.spelled_out(result.stdout) == lines
-  expect Int(result.exit_code) == exit_code and result.stderr == ""
-}
-
-// One of the candidates' pictures, with up to two stray pixels.
-fn any_dump(
-  edit rng: random.Rng,
-  scenes: [Scene],
-  candidates: [Convention],
-  slip: Slip? = none,
-) -> List<Picture> {
-  convention = candidates[rng.below(candidates.size)]
-  var pictures = scenes.map(made => reference.draw(made, convention, slip))
-  for _ in 0..rng.below(3) {
-    edit spoiled = pictures[rng.below(scenes.size)]
-    spoiled.set(rng.below(spoiled.width), rng.below(spoiled.height))
-  }
-
-  pictures
-}
-
-test "a contest's reports are those of a plain judge" (seed: u64) with scenarios {
-  set_time_limit(120s)
-  var rng = random.new(seed)
-  permit = ["centers=any", "edges=inclusive", "vertices=any", "ends=neither,end"][rng.below(4)]
-  scenes = List.filled_by(rng.between(2, 4), _ => {
-    if rng.chance(0.5) {
-      generator.fixed_scenes[rng.below(generator.fixed_scenes.size)]
-    } else {
-      generator.random_scene(seed, rng.below(70), 4)
-    }
-  })
-
-  permitted = Family.standard().amended(permit).members()
-  dumps = [
-    any_dump(edit rng, scenes, conventions),
-    any_dump(edit rng, scenes, permitted),
-    any_dump(edit rng, scenes, conventions, rng.choice(Slip.all)),
-  ]
-  with_tool(() => check_contest(scenes, dumps, permit))
-}
-
-// Returns a dump that's damaged after its first `count` pictures, and the message for that.
-fn damage_after(edit rng: random.Rng, pictures: [Picture], count: Int) -> (Text, Text) {
-  whole = pictures[..count].map(drawn => dump.write(drawn)).join("")
-  if count == pictures.size {
-    more = "there's more after picture {count}, which should be the last (at byte {whole.size})"
-    return ("{whole}done in 3 ms\n", more)
-  }
-
-  name = "picture {count + 1}"
-  if rng.chance(0.3) { return (whole, "{name} is missing (at byte {whole.size})") }
-  if rng.chance(0.5) {
-    no_header = "{name} doesn't begin with P1 or P4, a width and a height (at byte {whole.size})"
-    return ("{whole}Segmentation fault\n", no_header)
-  }
-
-  // The next picture's last pixel is spoiled, and sound pictures follow it.
-  start = (whole + dump.write(pictures[count])).trim_end()
-  at = start.size - 1
-  rest = pictures[count + 1..].map(drawn => dump.write(drawn)).join("")
-  ("{start[..at]}x\n{rest}", "{name} has a pixel that isn't 0 or 1 (at byte {at})")
-}
-
-test "damaged dumps get a plain judge's reports on their whole pictures" (seed: u64)
-    with scenarios {
-  set_time_limit(120s)
-  var rng = random.new(seed)
-  permit = ["centers=any", "edges=inclusive", "ends=neither,end"][rng.below(3)]
-  permitted = Family.standard().amended(permit).members()
-  scenes = List.filled_by(3, _ => generator.random_scene(seed, rng.below(70), 4))
-  dumps = [
-    any_dump(edit rng, scenes, conventions),
-    any_dump(edit rng, scenes, permitted),
-    any_dump(edit rng, scenes, conventions, rng.choice(Slip.all)),
-  ]
-  with_tool(() => {
-    var lines = List<Text>()
-    for i, pictures in dumps {
-      (name, count) = ("entrant{i}", rng.below(scenes.size + 1))
-      (contents, message) = damage_after(edit rng, pictures, count)
-      write_file(name, contents)
-      lines += plain_judge.judge_damaged(name, scenes, pictures[..count], message, permitted)
-    }
-
-    result = run_command(
-      "judge - entrant0 entrant1 entrant2 --permit {permit}",
-      input: scenes.map(made => made.text()).join(""),
-    )
-    expect plain_judge.spelled_out(result.stdout) == lines
-    expect result.exit_code == 1 and result.stderr == ""
-  })
-}
-
-test "ten mismatches are all listed, and an eleventh is counted" with scenarios {
-  set_time_limit(120s)
-  scenes = scene.parse("scene 1 1\nscene 6 2")
-  var submitted = Picture(6, 2)
-  for i in 0..each(10, 11) { submitted.set(i % 6, i / 6) }
-  with_tool(() => check_contest(scenes, [[Picture(1, 1), submitted]], "centers=any"))
-}
-
-test "a tie of just two conventions is counted" with scenarios {
-  set_time_limit(120s)
-
-  // With no lines in the scenes, both of the permitted conventions are as close.
-  scenes = generator.fixed_scenes[1..3]
-  pictures = scenes.map(made => reference.draw(made, Convention { edges: :inclusive }))
-  with_tool(
-    () => check_contest(
-      scenes,
-      [pictures],
-      "centers=half edges=top-left rounding=high,low ends=both",
-    )
-  )
 }

@@ -1,6 +1,7 @@
 import random
 import ./generator
 import ./picture { count_mismatches }
+import ./random_dump { any_dump }
 
 // Draws every scene under every convention.
 fn plain_scores(scenes: [Scene], pictures: [Picture], slip: Slip? = none) -> List<Score> {
@@ -14,16 +15,6 @@ fn plain_scores(scenes: [Scene], pictures: [Picture], slip: Slip? = none) -> Lis
   })
 }
 
-// A random convention's pictures, each with a stray pixel.
-fn sloppy_dump(edit rng: random.Rng, scenes: [Scene]) -> List<Picture> {
-  convention = conventions[rng.below(conventions.size)]
-  scenes.map(scene => {
-    var drawn = reference.draw(scene, convention)
-    drawn.set(rng.below(scene.width), rng.below(scene.height))
-    drawn
-  })
-}
-
 test "the scores are those of drawing each convention separately" (seed: u64) {
   var rng = random.new(seed)
 
@@ -34,7 +25,7 @@ test "the scores are those of drawing each convention separately" (seed: u64) {
     Scene { ..generator.random_scene(seed, 6, 100), height: 4 },
     Scene { width: 2, height: 2, shapes: [] },
   ]
-  dumps = [sloppy_dump(edit rng, scenes), sloppy_dump(edit rng, scenes)]
+  dumps = List.filled_by(2, _ => any_dump(edit rng, scenes, :one_in_each_picture))
   expect score_all(scenes, dumps) == dumps.map(pictures => plain_scores(scenes, pictures))
 }
 
@@ -46,7 +37,7 @@ test "each slip's scores are those of drawing each convention with it" (seed: u6
     Scene { ..generator.random_scene(seed, rng.below(10), 100), height: 3 },
     Scene { width: 1, height: 1, shapes: [] },
   ]
-  dumps = [sloppy_dump(edit rng, scenes), sloppy_dump(edit rng, scenes)]
+  dumps = List.filled_by(2, _ => any_dump(edit rng, scenes, :one_in_each_picture))
   expect score_slips(scenes, dumps, score_all(scenes, dumps))
     == dumps.map(pictures => Slip.all.map(slip => plain_scores(scenes, pictures, slip)))
 }
@@ -56,7 +47,7 @@ test "a dump that stops early is scored as if its scenes were the only ones" (se
   var rng = random.new(seed)
   scenes =
     List.filled_by(4, _ => Scene { ..generator.random_scene(seed, rng.below(70), 100), height: 3 })
-  dumps = List.filled_by(3, _ => sloppy_dump(edit rng, scenes[..rng.below(5)]))
+  dumps = List.filled_by(3, _ => any_dump(edit rng, scenes[..rng.below(5)], :one_in_each_picture))
   scores = score_all(scenes, dumps)
   slip_scores = score_slips(scenes, dumps, scores)
   for i, pictures in dumps {
