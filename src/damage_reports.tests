@@ -1,6 +1,7 @@
-// The reports on damaged dumps.
-import server/scenarios
+// The reports on dumps that are damaged or can't be read.
+import server/scenarios { CommandResult, run_command, write_file }
 import ./contest { Contest, check_reports }
+import ./main { refusal, top_left_dump, with_tool }
 
 const three_scenes = """
   scene 3 3
@@ -431,4 +432,49 @@ test "a width that runs on from P1 costs the picture before it too" with scenari
 
     """
   check_reports(Contest { scenes, dumps: [("ivy.pbm", ivy)], reports })
+}
+
+test "a damaged dump fails, even if a permitted convention matches its whole pictures"
+    with scenarios {
+  (contents, scenes, line) = each(
+    (
+      "P1 1 1 0 P1 1 1 0 done",
+      2,
+      "1 of 2 scenes: there's more after picture 2, which should be the last (at byte 18)",
+    ),
+    (
+      "P1 1 1 0\n".repeat(1002),
+      1019,
+      "1,002 of 1,019 scenes: picture 1003 is missing (at byte 9018)",
+    ),
+  )
+  with_tool(() => {
+    write_file("kit", contents)
+    result = run_command("judge - kit", input: "scene 1 1\n".repeat(scenes))
+    expect result.exit_code == 1
+    expect result.stdout.starts_with("kit: FAIL\n  Judged on {line}.\n  Every pixel of ")
+    expect result.stdout.ends_with("    (1680 combinations fit equally well.)\n\n")
+  })
+}
+
+test "a damaged or missing dump changes nobody else's report" with scenarios {
+  with_tool(() => {
+    write_file("ann", top_left_dump)
+    write_file("bo", "P1 3 3 111 110 100 P1 3 1 111")
+    write_file("cut", "P1 3 3 110")
+    (ann, bo) = (run_command("judge scenes ann").stdout, run_command("judge scenes bo").stdout)
+    cut = "cut: FAIL\n  The dump can't be judged: picture 1 has too few pixels (at byte 10).\n\n"
+    expect run_command("judge scenes cut ann") == CommandResult { exit_code: 1, stdout: cut + ann }
+    expect run_command("judge scenes ann gone cut bo")
+      == CommandResult { ..refusal("\"gone\": no such file or folder"), stdout: ann + cut + bo }
+  })
+}
+
+test "a dump that opens but can't be read gets no verdict, and the others do" with scenarios {
+  with_tool(() => {
+    write_file("ann", top_left_dump)
+    ann = run_command("judge scenes ann").stdout
+    expect run_command("judge scenes . ann")
+      == CommandResult { ..refusal("\".\": it's a folder"), stdout: ann }
+  })
 }

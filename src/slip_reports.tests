@@ -1,6 +1,7 @@
 // The reports on dumps that a slip explains best.
-import server/scenarios
+import server/scenarios { CommandResult, run_command, write_file }
 import ./contest { Contest, check_reports, varied_scenes }
+import ./main { with_tool }
 
 test "an entrant who draws upside down is blamed for nothing else, and the next passes"
     with scenarios {
@@ -281,82 +282,44 @@ test "a slip isn't named at exactly half as many wrong pixels, but is at fewer" 
   })
 }
 
-test "a mistake that fits only a little better is listed, and isn't spelled out" with scenarios {
-  ivy = """
-    P1 2 2 10 00  P1 3 3 110 100 000  P1 3 3 000 010 000  P1 3 3 100 000 000  P1 3 3 010 110 000
-    P1 3 1 010  P1 3 1 110  P1 5 3 00000 01100 00010  P1 5 3 00000 01100 00010
-    P1 5 3 11000 00110 00000  P1 5 3 11000 00110 00000  P1 3 2 100 011  P1 3 3 000 100 011
-    P1 3 2 000 111  P1 4 2 1111 0000  P1 4 1 1000  P1 4 4 0000 0110 0100 0001
-    P1 4 4 1111 1110 1100 1001  P1 4 3 1111 1110 1000  P1 3 5 100 010 010 010 101
-    P1 4 4 1110 1100 1000 0001
-    """
-  jo = """
-    P1 2 2 10 00  P1 3 3 110 100 000  P1 3 3 000 010 000  P1 3 3 100 000 000  P1 3 3 010 110 000
-    P1 3 1 010  P1 3 1 110  P1 5 3 00000 01100 00010  P1 5 3 00000 01100 00010
-    P1 5 3 11000 00110 00000  P1 5 3 11000 00110 00000  P1 3 2 100 011  P1 3 3 000 100 011
-    P1 3 2 000 111  P1 4 2 1111 0000  P1 4 1 1000  P1 4 4 0000 0110 0100 0001
-    P1 4 4 1111 1110 1100 1000  P1 4 3 1111 1110 1000  P1 3 5 100 010 010 010 001
-    P1 4 4 1110 1100 1000 0000
-    """
-  reports = """
-    ivy.pbm: FAIL
-      No convention explains every pixel. The best fit, with 4 pixels wrong, is:
-        centers=half vertices=exact edges=top-left rounding=high ends=neither (not permitted)
-      The closest permitted convention, with 7 pixels wrong, is:
-        centers=half vertices=exact edges=top-left rounding=high ends=start,end
-        (2 combinations fit equally well.)
+test "under a slip, a mistake is weighed against permitted conventions with that slip"
+    with scenarios {
+  // The last triangle is missing, so every convention without a slip is far worse.
+  scenes =
+    "scene 4 4\ntriangle 0.5 0.5 0.5 3.5 3.5 0.5\nscene 10 1\nscene 9 9\ntriangle 0 0 9 0 0 9"
+  with_tool(() => {
+    strays = each(3, 4)
+    row = "1".repeat(strays).pad_end(10, '0')
+    write_file("gil", "P1 4 4 1111 1110 1100 1000 P1 10 1 {row} P1 9 9 {"0".repeat(81)}")
+    printed = run_command("judge - gil", input: scenes).stdout
+    expect printed.contains(" edges=inclusive rounding=any ends=any slip=cull-cw (not permitted)\n")
+    expect printed.contains("\n      edges=inclusive: a triangle owns") == (strays == 3)
+    expect printed.contains("\n      slip=cull-cw: clockwise triangles are left out\n")
+  })
+}
 
-      Compared with centers=half vertices=exact edges=top-left rounding=high ends=neither,
-      the simplest scene that disagrees is number 20:
-        scene 3 5
-        line 0.75 0.25 2.25 4.75
+test "in a contest with many slips, each entrant gets the report that they would alone"
+    with scenarios {
+  set_time_limit(120s)
+  kinds = ["slip=flipped", "ends=both", "slip=no-lines", "slip=inverted", "ends=neither", "empty"]
+  with_tool(() => {
+    for kind in kinds[..5] {
+      write_file(kind, run_command("draw scenes --as {kind}").stdout)
+    }
 
-               0   1   2
-           0 ###   .   .
-             ###
-           1   . ###   .
-                 ###
-           2   . ###   .
-                 ###
-           3   . ###   .
-                 ###
-           4 +++   . ###
-             +++     ###
-        ### in both   +++ only submitted   --- only expected
+    write_file("empty", "")
+    alone = kinds.map(kind => run_command("judge scenes {kind}").stdout)
+    expect run_command("judge scenes {"{kinds.join(" ")} ".repeat(50)}")
+      == CommandResult { exit_code: 1, stdout: alone.join("").repeat(50) }
+  })
+}
 
-        (0, 4): expected 0, submitted 1
-
-    jo.pbm: FAIL
-      No convention explains every pixel. The best fit, with 1 pixel wrong, is:
-        centers=half vertices=exact edges=top-left rounding=high ends=neither (not permitted)
-          ends=neither: a line leaves out both of its endpoints
-      The closest permitted convention, with 4 pixels wrong, is:
-        centers=half vertices=exact edges=top-left rounding=high ends=start,end
-        (2 combinations fit equally well.)
-
-      Compared with centers=half vertices=exact edges=top-left rounding=high ends=neither,
-      the simplest scene that disagrees is number 17:
-        scene 4 4
-        triangle 0.75 0.75 3.75 0.75 0.75 3.75
-
-               0   1   2   3
-           0   .   .   .   .
-
-           1   . ### ###   .
-                 ### ###
-           2   . ###   .   .
-                 ###
-           3   .   .   . +++
-                         +++
-        ### in both   +++ only submitted   --- only expected
-
-        (3, 3): expected 0, submitted 1
-
-
-    """
-  check_reports(Contest {
-    scenes: varied_scenes(),
-    dumps: [("ivy.pbm", ivy), ("jo.pbm", jo)],
-    reports,
+test "a rasterizer that can't draw steep lines fails the fixed scenes" with scenarios {
+  with_tool(() => {
+    write_file("fixed", run_command("scenes --count 0").stdout)
+    write_file("lee", run_command("draw fixed --as slip=by-columns").stdout)
+    result = run_command("judge fixed lee")
+    expect result.exit_code == 1 and result.stdout.starts_with("lee: FAIL\n")
+    expect result.stdout.contains("\n      slip=by-columns: steep lines are drawn by columns too\n")
   })
 }
