@@ -4,14 +4,20 @@ import ./generator
 import ./main { with_tool }
 
 // Each dump is a file's name and its contents.
-pub data Contest { scenes: Text, dumps: List<(Text, Text)>, reports: Text, options: Text = "" }
+pub data Contest {
+  scenes: Text,
+  dumps: List<(Text, Text)>,
+  reports: Text,
+  options: Text = "",
+  exit_code: u8 = 1,
+}
 
 pub fn check_reports(contest: Contest) {
   with_tool(() => {
     for (name, contents) in contest.dumps { write_file(name, contents) }
     names = contest.dumps.map(((name, _)) => name).join(" ")
     expect run_command("judge - {names} {contest.options}", input: contest.scenes)
-      == CommandResult { exit_code: 1, stdout: contest.reports }
+      == CommandResult { exit_code: contest.exit_code, stdout: contest.reports }
   })
 }
 

@@ -478,3 +478,25 @@ test "a dump that opens but can't be read gets no verdict, and the others do" wi
       == CommandResult { ..refusal("\".\": it's a folder"), stdout: ann }
   })
 }
+
+test "a missing file gives the code 2, even if a failure comes after it" with scenarios {
+  stdout = """
+    di.pbm: PASS
+      Every pixel of 2 scenes is explained by:
+        centers=half vertices=exact edges=top-left rounding=high,low,start,end,even ends=both
+        centers=half vertices=exact edges=top-left rounding=floor,cast ends=both (not permitted)
+        centers=integer vertices=floor,truncate,even edges=top-left rounding=any ends=both (not permitted)
+        (28 combinations fit equally well.)
+
+    ed.pbm: FAIL
+      The dump can't be judged: picture 2 doesn't begin with P1 or P4, a width and a height (at byte 23).
+
+
+    """
+  with_tool(() => {
+    write_file("di.pbm", "P1 3 3 110 100 000 P1 3 1 111\n")
+    write_file("ed.pbm", "P1 3 3 110 100 000 P1 3")
+    expect run_command("judge scenes di.pbm gone.pbm ed.pbm")
+      == CommandResult { ..refusal("\"gone.pbm\": no such file or folder"), stdout }
+  })
+}

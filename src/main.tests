@@ -2,7 +2,9 @@
 // of what `judge` reports run it in the same way, with these helpers.
 import server/scenarios { CommandResult, run_command, write_file }
 
-const two_scenes = "scene 3 3\ntriangle 0.5 0.5 2.5 0.5 0.5 2.5\nscene 3 1\nline 0.5 0.5 2.5 0.5\n"
+pub const two_scenes =
+  "scene 3 3\ntriangle 0.5 0.5 2.5 0.5 0.5 2.5\nscene 3 1\nline 0.5 0.5 2.5 0.5\n"
+
 pub const top_left_dump = "P1\n3 3\n110\n100\n000\nP1\n3 1\n111\n"
 
 pub fn with_tool(steps: fn()) {
@@ -155,6 +157,18 @@ test "draw adds a slip to the convention that's named" with scenarios {
   })
 }
 
+test "draw takes a choice for every axis and a slip, in any order" with scenarios {
+  scenes =
+    "scene 4 2\nline 0.5 0.5 4.5 -1.5\nscene 4 3\ntriangle -1.5 -0.5 4.5 0.5 0.5 3.5\nscene 2 2\n"
+  explanation =
+    "slip=flipped ends=start rounding=cast edges=bottom-right vertices=even centers=integer"
+  with_tool(() => {
+    expect run_command("draw - --as '{explanation}'", input: scenes) == CommandResult {
+      stdout: "P1\n4 2\n0000\n1110\nP1\n4 3\n1110\n1111\n0000\nP1\n2 2\n00\n00\n",
+    }
+  })
+}
+
 test "draw takes one slip at most, and none can be permitted" with scenarios {
   labels = "flipped, inverted, blank, short, no-lines, no-triangles, cull-cw, cull-ccw, "
     + "no-backward, no-clipped, by-columns, line-floor, line-nearest"
@@ -169,6 +183,17 @@ test "draw takes one slip at most, and none can be permitted" with scenarios {
 
     write_file("ann", top_left_dump)
     expect run_command("judge scenes ann --permit 'ends=any slip=flipped'")
+      == refusal("--permit: a slip is always a mistake")
+  })
+}
+
+test "of two faults, --as names the one in its convention, and --permit the first" with scenarios {
+  no_choice = "expected AXIS=CHOICE, but found 'ends'"
+  with_tool(() => {
+    expect run_command("draw scenes --as 'slip=oops ends'") == refusal("--as: {no_choice}")
+    expect run_command("judge scenes ann --permit 'ends slip=blank'")
+      == refusal("--permit: {no_choice}")
+    expect run_command("judge scenes ann --permit 'slip=blank ends'")
       == refusal("--permit: a slip is always a mistake")
   })
 }
@@ -189,5 +214,14 @@ test "nobody passes a contest that has no scenes" with scenarios {
   with_tool(() => {
     write_file("empty", "")
     expect run_command("judge empty empty") == refusal("empty: there are no scenes")
+  })
+}
+
+test "nobody is judged if a scene has a bad coordinate" with scenarios {
+  problem = "a coordinate has to be a decimal multiple of 1/16, from -1000000 to 1000000"
+  with_tool(() => {
+    write_file("scenes.txt", "scene 3 1\nline 0.1 0.5 2.5 0.5\n")
+    write_file("hal.pbm", "P1 3 1 111\n")
+    expect run_command("judge scenes.txt hal.pbm") == refusal("scenes.txt: line 2: {problem}")
   })
 }

@@ -3,7 +3,7 @@
 import server/scenarios { CommandResult, run_command, write_file }
 import ./contest { Contest, check_reports, varied_scenes }
 import ./dump
-import ./main { refusal, top_left_dump, with_tool }
+import ./main { refusal, top_left_dump, two_scenes, with_tool }
 
 test "a pass lists every convention that fits" with scenarios {
   stdout = """
@@ -215,4 +215,161 @@ test "a dump's name can't forge a line that says PASS" with scenarios {
     printed = run_command("judge scenes 'eve: PASS\nnobody'").stdout
     expect printed.lines()[0].ends_with("nobody: FAIL")
   })
+}
+
+test "an entrant passes with P1 and P4, comments, and scenes whose lines end in any way"
+    with scenarios {
+  scenes = "# two scenes\r\nscene 3 2\r\nline 2.5 0.5 1.5 1.5 # leftward\r"
+    + "scene 3 1\nline 0.5 0.5 2.50 0.5\n"
+  ann = "P4\n3 2\n?_# next\nP1 3 1 1 1 1\n# done"
+  reports = """
+    ann.pbm: PASS
+      Every pixel of 2 scenes is explained by:
+        centers=half vertices=exact edges=top-left,top-right,bottom-left,bottom-right rounding=high,low,start,end,even ends=both
+        centers=half vertices=exact edges=top-left,top-right,bottom-left,bottom-right rounding=floor,cast ends=both (not permitted)
+        centers=half vertices=exact edges=inclusive,exclusive rounding=any ends=both (not permitted)
+        centers=integer vertices=floor,truncate edges=any rounding=any ends=both (not permitted)
+        (126 combinations fit equally well.)
+
+
+    """
+  check_reports(Contest { scenes, dumps: [("ann.pbm", ann)], reports, exit_code: 0 })
+}
+
+test "--permit makes a mistake of each choice that it leaves out" with scenarios {
+  bo = "P1 3 3 111 110 100 P1 3 1 111\n"
+  cy = "P1 3 3 110 100 000 P1 3 1 111\n"
+  reports = """
+    bo.pbm: PASS
+      Every pixel of 2 scenes is explained by:
+        centers=half vertices=exact edges=inclusive rounding=high,low,start,end,even ends=both
+        centers=half vertices=exact edges=inclusive rounding=floor,cast ends=both (not permitted)
+        centers=integer vertices=floor,truncate,even edges=inclusive rounding=any ends=both (not permitted)
+        (28 combinations fit equally well.)
+
+    cy.pbm: FAIL
+      Every pixel of 2 scenes is explained by:
+        centers=half vertices=exact edges=top-left rounding=any ends=both (not permitted)
+          edges=top-left: a triangle owns the centers on its left edges and on a flat top
+        centers=integer vertices=floor,truncate,even edges=top-left rounding=any ends=both (not permitted)
+          vertices=floor: coordinates are rounded down to whole numbers
+          vertices=truncate: coordinates are rounded toward zero, as a cast to int does
+          vertices=even: coordinates are rounded to whole numbers, with halves going to the even one
+          edges=top-left: a triangle owns the centers on its left edges and on a flat top
+        (28 combinations fit equally well.)
+      The closest permitted convention, with 3 pixels wrong, is:
+        centers=half vertices=exact edges=inclusive rounding=high,low,start,end,even ends=both
+        (5 combinations fit equally well.)
+
+      Compared with centers=half vertices=exact edges=inclusive rounding=high ends=both,
+      the simplest scene that disagrees is number 1:
+        scene 3 3
+        triangle 0.5 0.5 2.5 0.5 0.5 2.5
+
+               0   1   2
+           0 ### ### ---
+             ### ### ---
+           1 ### ---   .
+             ### ---
+           2 ---   .   .
+             ---
+        ### in both   +++ only submitted   --- only expected
+
+        (2, 0): expected 1, submitted 0
+        (1, 1): expected 1, submitted 0
+        (0, 2): expected 1, submitted 0
+
+
+    """
+  check_reports(Contest {
+    scenes: two_scenes,
+    dumps: [("bo.pbm", bo), ("cy.pbm", cy)],
+    reports,
+    options: "--permit edges=inclusive",
+  })
+}
+
+test "a picture that's cropped stays on the canvas, and mismatches outside it are listed"
+    with scenarios {
+  strays = [
+    (30, 12),
+    (31, 12),
+    (39, 12),
+    (0, 13),
+    (30, 13),
+    (22, 14),
+    (37, 15),
+    (38, 15),
+    (5, 18),
+    (25, 19),
+    (26, 19),
+    (39, 19),
+  ]
+  var flo = Picture(40, 20)
+  for (x, y) in strays { flo.set(x, y) }
+  reports = """
+    flo.pbm: FAIL
+      No convention explains every pixel. The best fit, with 12 pixels wrong, is:
+        centers=any vertices=exact edges=top-left,top-right,bottom-left,bottom-right rounding=high,low,start,end,even ends=both,start,end
+        centers=any vertices=exact edges=top-left,top-right,bottom-left,bottom-right rounding=high,low,start,end,even ends=neither (not permitted)
+        centers=any vertices=exact edges=top-left,top-right,bottom-left,bottom-right rounding=floor,cast ends=any (not permitted)
+        centers=any vertices=exact edges=inclusive,exclusive rounding=any ends=any (not permitted)
+        centers=any vertices=floor,truncate,nearest,even edges=any rounding=any ends=any (not permitted)
+        (1680 combinations fit equally well.)
+
+      Compared with centers=half vertices=exact edges=top-left rounding=high ends=both,
+      the simplest scene that disagrees is number 1:
+        scene 40 20
+
+              22  23  24  25  26  27  28  29  30  31  32  33  34  35  36  37
+           4   .   .   .   .   .   .   .   .   .   .   .   .   .   .   .   .
+
+           5   .   .   .   .   .   .   .   .   .   .   .   .   .   .   .   .
+
+           6   .   .   .   .   .   .   .   .   .   .   .   .   .   .   .   .
+
+           7   .   .   .   .   .   .   .   .   .   .   .   .   .   .   .   .
+
+           8   .   .   .   .   .   .   .   .   .   .   .   .   .   .   .   .
+
+           9   .   .   .   .   .   .   .   .   .   .   .   .   .   .   .   .
+
+          10   .   .   .   .   .   .   .   .   .   .   .   .   .   .   .   .
+
+          11   .   .   .   .   .   .   .   .   .   .   .   .   .   .   .   .
+
+          12   .   .   .   .   .   .   .   . +++ +++   .   .   .   .   .   .
+                                             +++ +++
+          13   .   .   .   .   .   .   .   . +++   .   .   .   .   .   .   .
+                                             +++
+          14 +++   .   .   .   .   .   .   .   .   .   .   .   .   .   .   .
+             +++
+          15   .   .   .   .   .   .   .   .   .   .   .   .   .   .   . +++
+                                                                         +++
+          16   .   .   .   .   .   .   .   .   .   .   .   .   .   .   .   .
+
+          17   .   .   .   .   .   .   .   .   .   .   .   .   .   .   .   .
+
+          18   .   .   .   .   .   .   .   .   .   .   .   .   .   .   .   .
+
+          19   .   .   . +++ +++   .   .   .   .   .   .   .   .   .   .   .
+                         +++ +++
+        ### in both   +++ only submitted   --- only expected
+        Only columns 22 to 37 and rows 4 to 19 are shown.
+
+        (30, 12): expected 0, submitted 1
+        (31, 12): expected 0, submitted 1
+        (39, 12): expected 0, submitted 1
+        (0, 13): expected 0, submitted 1
+        (30, 13): expected 0, submitted 1
+        (22, 14): expected 0, submitted 1
+        (37, 15): expected 0, submitted 1
+        (38, 15): expected 0, submitted 1
+        (5, 18): expected 0, submitted 1
+        (25, 19): expected 0, submitted 1
+        and 2 more
+
+
+    """
+  check_reports(Contest { scenes: "scene 40 20\n", dumps: [("flo.pbm", dump.write(flo))], reports })
 }
