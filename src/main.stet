@@ -6,7 +6,6 @@ must terminate
 
 import cli
 import io
-import printf
 import system
 import ./convention { Axis, Convention }
 import ./dump { Damage, Dump }
@@ -14,7 +13,7 @@ import ./family { Family }
 import ./generator
 import ./picture { Picture, Side }
 import ./reference
-import ./report
+import ./report { Rejection }
 import ./scene { Scene }
 import ./scoring { Score }
 import ./slip { Slip }
@@ -153,7 +152,7 @@ fn read_scenes(file: cli.FileOrDash) -> List<Scene> {
 }
 
 // A dump that has a whole picture is at this position in the list of those that are scored.
-type Entry = scored(Size, Damage?) | no_pictures(Damage) | too_large | unreadable(io.Error)
+type Entry = scored(Size, Damage?) | rejected(Rejection) | unreadable(io.Error)
 
 // Whether there have been `count` verdicts, and each of them was a pass.
 spec fn have_all_passed(count: Int) -> Bool {
@@ -233,7 +232,7 @@ fn judge_batch(scenes: [Scene], files: [cli.File], permitted: Family) -> u8 {
       scoring.are_slip_scores(slip_scores[k], scenes, dumps[first + k])
     }
 
-    name = printf.replace_control_chars(files[i].text())
+    name = files[i].text()
     match entry {
       :scored(at, damage) => {
         if not (first <= at < first + slip_scores.size) {
@@ -248,19 +247,12 @@ fn judge_batch(scenes: [Scene], files: [cli.File], permitted: Family) -> u8 {
           slip_scores[at - first],
         )
         decided = verdict.decide(judged, dumps[at], scores[at], slip_scores[at - first], permitted)
-        has_passed = damage is none and decided.outcome is :passed(_)
-        Console.print("{name}: {if has_passed { "PASS" } else { "FAIL" }}")
-        if damage is some(found) { Console.print(report.judged_on(judged.size, scenes, found)) }
-        Console.print(report.explain(decided, judged, dumps[at], permitted))
-        if not has_passed { code = max(code, failed_code) }
+        parsed = Dump { pictures: dumps[at], damage }
+        Console.print(report.judged(name, parsed, decided, scenes, permitted))
+        if not decided.passes(parsed) { code = max(code, failed_code) }
       }
-      :no_pictures(damage) => {
-        Console.print("{name}: FAIL\n  The dump can't be judged: {damage}.\n")
-        code = max(code, failed_code)
-      }
-      :too_large => {
-        limit = max_dump_bytes(scenes).with_commas()
-        Console.print("{name}: FAIL\n  The dump can't be judged: it has more than {limit} bytes.\n")
+      :rejected(rejection) => {
+        Console.print(report.rejected(name, rejection))
         code = max(code, failed_code)
       }
       :unreadable(error) => code = complain("{error}")
@@ -289,8 +281,8 @@ fn read_entry(file: cli.File, scenes: [Scene], edit dumps: List<List<Picture>>) 
     }
   }
 
-  if input.position() > limit { return :too_large }
-  if damage is some(found) and pictures.is_empty() { return :no_pictures(found) }
+  if input.position() > limit { return :rejected(:too_large(limit)) }
+  if damage is some(found) and pictures.is_empty() { return :rejected(:no_pictures(found)) }
   dumps.push(pictures)
   :scored(dumps.size - 1, damage)
 }

@@ -1,19 +1,43 @@
-// Words a verdict for the entrant.
+// Words the report that each entrant gets.
+import printf
 import ./convention { Axis }
-import ./dump { Damage }
+import ./dump { Damage, Dump }
 import ./enlarge
 import ./family { Family, group }
 import ./picture { Picture }
 import ./scene { Scene }
 import ./verdict { Disagreement, Fit, SlipFit, Verdict }
 
-// Returns the line that says how much of a damaged dump was judged.
-pub fn judged_on(count: Size, scenes: [Scene], damage: Damage) -> Text {
-  "  Judged on {count.with_commas()} of {scenes.size.with_noun("scene", "scenes")}: {damage}."
+// Why a dump fails without being judged. `too_large` has the limit, in bytes.
+pub type Rejection = no_pictures(Damage) | too_large(Size)
+
+pub fn rejected(name: Str, rejection: Rejection) -> Text {
+  reason = match rejection {
+    :no_pictures(damage) => "{damage}"
+    :too_large(limit) => "it has more than {limit.with_commas()} bytes"
+  }
+
+  headline(name, has_passed: false) + "  The dump can't be judged: {reason}.\n"
 }
 
-// Returns the rest of a report, after the lines that say PASS or FAIL and name any damage.
-pub fn explain(verdict: Verdict, scenes: [Scene], pictures: [Picture], permitted: Family) -> Text {
+// `scenes` are all of the contest's, even if the verdict is only on the first few.
+pub fn judged(name: Str, dump: Dump, verdict: Verdict, scenes: [Scene], permitted: Family) -> Text {
+  count = dump.pictures.size
+  var text = headline(name, has_passed: verdict.passes(dump))
+  if dump.damage is some(damage) {
+    total = scenes.size.with_noun("scene", "scenes")
+    text.add("  Judged on {count.with_commas()} of {total}: {damage}.\n")
+  }
+
+  text + explain(verdict, scenes[..count], dump.pictures, permitted)
+}
+
+// A line break in a name could otherwise forge a line that says PASS.
+fn headline(name: Str, has_passed: Bool) -> Text {
+  "{printf.replace_control_chars(name)}: {if has_passed { "PASS" } else { "FAIL" }}\n"
+}
+
+fn explain(verdict: Verdict, scenes: [Scene], pictures: [Picture], permitted: Family) -> Text {
   var text = if verdict.slipped.first() is some(first) {
     heading(first.best, scenes) + list_slips(verdict.slipped, permitted)
   } else {

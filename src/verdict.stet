@@ -3,7 +3,7 @@
 part proofs/verdict
 
 import ./convention { Convention, conventions, is_listed }
-import ./dump { fits }
+import ./dump { Dump, fits }
 import ./family { Family }
 import ./picture {
   Mismatch, Picture, count_mismatches, first_mismatches, is_real, lists_first, wrong_pixels,
@@ -40,6 +40,10 @@ pub type Outcome = passed(Convention) | failed(Disagreement)
 
 // `best` and `closest_permitted` have no slip. `slipped` is empty unless it replaces them.
 pub data Verdict { best: Fit, closest_permitted: Fit, slipped: List<SlipFit>, outcome: Outcome }
+
+// Whether the dump that this verdict is on passes. A damaged one never does, however right its
+// whole pictures are.
+pub fn Verdict.passes(self, dump: Dump) -> Bool { dump.damage is none and @outcome is :passed(_) }
 
 // Whether a convention's reference pictures are the entrant's, in every scene.
 pub spec fn matches(convention: Convention, scenes: [Scene], pictures: [Picture]) -> Bool {
