@@ -8,14 +8,15 @@ import cli
 import io
 import system
 import ./convention { Axis, Convention }
-import ./dump { Damage, Dump }
+import ./dump { Dump }
 import ./family { Family }
 import ./generator
 import ./picture { Picture, Side }
 import ./reference
 import ./report { Rejection }
 import ./scene { Scene }
-import ./scoring { Score }
+import ./scorer { Scorer }
+import ./scoring { ScoreSheet }
 import ./slip { Slip }
 import ./verdict
 
@@ -151,13 +152,18 @@ fn read_scenes(file: cli.FileOrDash) -> List<Scene> {
   scene.parse(text) catch e { fail Trouble { message: "{file.text()}: {e}" } }
 }
 
-// A dump that has a whole picture is at this position in the list of those that are scored.
-type Entry = scored(Size, Damage?) | rejected(Rejection) | unreadable(io.Error)
+// What came of reading one entrant's file. A dump is accepted if it has a whole picture and isn't
+// too large, even if it's damaged.
+type Entry = accepted(Dump) | rejected(Rejection) | unreadable(io.Error)
+
+fn Entry.pictures(self) -> [Picture] {
+  if self is :accepted(parsed) { parsed.pictures } else { [] }
+}
 
 // Whether there have been `count` verdicts, and each of them was a pass.
 spec fn have_all_passed(count: Int) -> Bool {
   verdict.decide.calls.size == count
-    and every verdict.decide(_, _, _, _, _) returned decided { decided.outcome is :passed(_) }
+    and every verdict.decide(_, _, _, _) returned decided { decided.outcome is :passed(_) }
 }
 
 // Whether none of the dumps that have been read was damaged.
@@ -199,67 +205,49 @@ fn judge_batch(scenes: [Scene], files: [cli.File], permitted: Family) -> u8 {
   claim if result == 0 { have_all_passed(files.size) and were_undamaged() }
 
   // A verdict is on all the whole pictures of one dump, against their scenes alone.
-  claim before verdict.decide(judged, pictures, _, _, rules) {
+  claim before verdict.decide(judged, pictures, _, rules) {
     1 <= pictures.size <= scenes.size
       and identical(judged, scenes[..pictures.size])
       and rules == permitted
       and were_read(pictures)
   }
 
-  var dumps = List<List<Picture>>(), entries = List<Entry>()
-  for file in files {
-    invariant every pictures in dumps {
-      pictures.size > 0 and dump.fits_first(pictures, scenes) and were_read(pictures)
-    }
-
-    invariant were_undamaged() or any entry in entries { entry is not :scored(_, none) }
-
-    entries.push(read_entry(file, scenes, edit dumps) catch e { :unreadable(e) })
-  }
-
-  scores = scoring.score_all(scenes, dumps)
-
-  // Slips' scores take more room, so they're only held for a few dumps, from `first` on.
-  var first = 0, slip_scores = List<List<List<Score>>>()
+  entries = read_entries(files, scenes)
+  var scorer = Scorer(scenes, entries.map(entry => entry.pictures()))
   var code: u8 = 0
   for i, entry in entries {
     invariant if code == 0 {
-      have_all_passed(i) and every k in 0..i { entries[k] is :scored(_, none) }
-    }
-
-    invariant 0 <= first and first + slip_scores.size <= dumps.size
-    invariant every k in 0..slip_scores.size {
-      scoring.are_slip_scores(slip_scores[k], scenes, dumps[first + k])
+      have_all_passed(i)
+        and every k in 0..i { entries[k] is :accepted(parsed) and parsed.damage is none }
     }
 
     name = files[i].text()
-    match entry {
-      :scored(at, damage) => {
-        if not (first <= at < first + slip_scores.size) {
-          (first, slip_scores) = (at, scoring.score_slips(scenes, dumps[at..], scores[at..]))
-        }
-
-        judged = scenes[..dumps[at].size]
-        proof scoring.later_scenes_do_not_count(
-          scenes,
-          dumps[at],
-          scores[at],
-          slip_scores[at - first],
-        )
-        decided = verdict.decide(judged, dumps[at], scores[at], slip_scores[at - first], permitted)
-        parsed = Dump { pictures: dumps[at], damage }
-        Console.print(report.judged(name, parsed, decided, scenes, permitted))
-        if not decided.passes(parsed) { code = max(code, failed_code) }
-      }
-      :rejected(rejection) => {
-        Console.print(report.rejected(name, rejection))
-        code = max(code, failed_code)
-      }
-      :unreadable(error) => code = complain("{error}")
-    }
+    code = max(code, match entry {
+      :accepted(parsed) => judge_dump(name, parsed, scorer.sheet(i), scenes, permitted)
+      :rejected(rejection) => reject(name, rejection)
+      :unreadable(error) => complain("{error}")
+    })
   }
 
   code
+}
+
+// Prints one dump's report, and returns the exit code that it calls for.
+fn judge_dump(
+  name: Str,
+  parsed: Dump,
+  sheet: ScoreSheet,
+  scenes: [Scene],
+  permitted: Family,
+) -> u8 {
+  decided = verdict.decide(scenes[..parsed.pictures.size], parsed.pictures, sheet, permitted)
+  Console.print(report.judged(name, parsed, decided, scenes, permitted))
+  if decided.passes(parsed) { 0 } else { failed_code }
+}
+
+fn reject(name: Str, rejection: Rejection) -> u8 {
+  Console.print(report.rejected(name, rejection))
+  failed_code
 }
 
 // An entrant's program may print without end, and then nobody would get a report. This leaves far
@@ -268,11 +256,15 @@ fn max_dump_bytes(scenes: [Scene]) -> Size {
   (256 << 20) + 16 * scenes.sum(each => each.width * each.height)
 }
 
-fn read_entry(file: cli.File, scenes: [Scene], edit dumps: List<List<Picture>>) -> Entry {
+fn read_entries(files: [cli.File], scenes: [Scene]) -> List<Entry> {
+  files.map(file => read_entry(file, scenes) catch e { :unreadable(e) })
+}
+
+fn read_entry(file: cli.File, scenes: [Scene]) -> Entry {
   limit = max_dump_bytes(scenes)
   var input = io.open(file.path()).into_reader(max_bytes: limit + 1)
-  Dump { pictures, damage } = dump.parse(edit input, scenes)
-  if damage is not none {
+  parsed = dump.parse(edit input, scenes)
+  if parsed.damage is not none {
     // The rest is only counted, to tell a runaway from a dump that's merely damaged.
     while input.fill(1) > 0 {
       decreases dump.room_left(input)
@@ -282,9 +274,11 @@ fn read_entry(file: cli.File, scenes: [Scene], edit dumps: List<List<Picture>>) 
   }
 
   if input.position() > limit { return :rejected(:too_large(limit)) }
-  if damage is some(found) and pictures.is_empty() { return :rejected(:no_pictures(found)) }
-  dumps.push(pictures)
-  :scored(dumps.size - 1, damage)
+  if parsed.damage is some(damage) and parsed.pictures.is_empty() {
+    return :rejected(:no_pictures(damage))
+  }
+
+  :accepted(parsed)
 }
 
 fn print_rules() {

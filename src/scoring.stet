@@ -17,6 +17,18 @@ import ./slip { Slip, is_left_out, is_shown, spoil }
 
 pub data Score { convention: Convention, mismatches: Int }
 
+// One dump's score for each convention, in the order of `conventions`.
+pub type Scores = List<Score>
+
+// One dump's scores with each slip, in the order of `Slip.all`.
+pub type ScoresBySlip = List<Scores>
+
+// Slips aren't needed for a dump that some convention explains in every pixel.
+pub type SlipScores = not_needed | scored(ScoresBySlip)
+
+// All the scores that it takes to judge one dump.
+pub data ScoreSheet { unslipped: Scores, slipped: SlipScores }
+
 const edge_rules = Edges.all.size
 const line_rules = Rounding.all.size * Ends.all.size
 
@@ -72,31 +84,28 @@ pub spec fn are_scores(scores: [Score], scenes: [Scene], pictures: [Picture], sl
   }
 }
 
-// Whether there's a list of true scores for each slip in turn. No slip can do better than a
-// convention that explains every pixel, so then there needn't be any.
-pub spec fn are_slip_scores(by_slip: [List<Score>], scenes: [Scene], pictures: [Picture]) -> Bool {
-  if by_slip.size == 0 {
-    return any convention: Convention { true_score(scenes, pictures, convention, none) == 0 }
-  }
-
+// Whether there's a list of true scores for each slip in turn.
+pub spec fn are_slip_scores(by_slip: [Scores], scenes: [Scene], pictures: [Picture]) -> Bool {
   by_slip.size == Slip.all.size
     and every slip: Slip { are_scores(by_slip[Int(slip)], scenes, pictures, slip) }
 }
 
+// Whether all the sheet's scores are true, and it only goes without slips if it may.
+pub spec fn is_true_sheet(sheet: ScoreSheet, scenes: [Scene], pictures: [Picture]) -> Bool {
+  are_scores(sheet.unslipped, scenes, pictures, none) and match sheet.slipped {
+    :not_needed => any convention: Convention {
+      true_score(scenes, pictures, convention, none) == 0
+    }
+    :scored(by_slip) => are_slip_scores(by_slip, scenes, pictures)
+  }
+}
+
 // A dump that stops early has the scores that it would if its scenes were the only ones.
-pub proof fn later_scenes_do_not_count(
-  scenes: [Scene],
-  pictures: [Picture],
-  scores: [Score],
-  by_slip: [List<Score>],
-) {
+pub proof fn later_scenes_do_not_count(scenes: [Scene], pictures: [Picture]) {
   require pictures.size <= scenes.size
-  require are_scores(scores, scenes, pictures, none), are_slip_scores(by_slip, scenes, pictures)
 
   spec own = scenes[..pictures.size]
-  claim are_scores(scores, own, pictures, none) and are_slip_scores(by_slip, own, pictures)
-
-  prove every convention: Convention {
+  claim every convention: Convention {
     every slip: Slip? {
       true_score(scenes, pictures, convention, slip) == true_score(own, pictures, convention, slip)
     }
@@ -126,7 +135,7 @@ pub fn batch_size(scenes: [Scene]) -> Size {
 
 // Returns a score for every convention, for each dump. A dump has pictures for the first scenes,
 // and any that it stops short of don't count.
-pub fn score_all(scenes: [Scene], dumps: [List<Picture>]) -> List<List<Score>> {
+pub fn score_all(scenes: [Scene], dumps: [[Picture]]) -> List<Scores> {
   proved require every pictures in dumps { fits_first(pictures, scenes) }
   proved require can_hold(dumps.size, scenes)
 
@@ -134,76 +143,57 @@ pub fn score_all(scenes: [Scene], dumps: [List<Picture>]) -> List<List<Score>> {
   claim result.size == dumps.size
   claim every entrant in 0..dumps.size { are_scores(result[entrant], scenes, dumps[entrant], none) }
 
-  score_under(none, scenes, dumps.map(pictures => pictures[..]))
+  score_under(none, scenes, dumps)
 }
 
 // A dump's scores for all the slips take about 350 KB, so only this many are worked out together.
-const slip_batch_size = 64
+pub const slip_batch_size = 64
 
-// Returns each slip's scores for the first few dumps, given their scores without one. A dump that a
-// convention explains gets none, and costs next to nothing.
+// Returns each dump's scores with each slip, given its scores without one.
 pub fn score_slips(
   scenes: [Scene],
-  dumps: [List<Picture>],
-  scores: [List<Score>],
-) -> List<List<List<Score>>> {
-  require scores.size == dumps.size
-  proved require every pictures in dumps { fits_first(pictures, scenes) }
-  proved require every i in 0..dumps.size { are_scores(scores[i], scenes, dumps[i], none) }
+  dumps: [[Picture]],
+  unslipped: [[Score]],
+) -> List<ScoresBySlip> {
+  proved require are_all_scores(unslipped, scenes, dumps)
+  proved require dumps.size <= 64
 
-  claim before score_under(_, _, together) { together.size <= 64 }
-  claim min(dumps.size, 1) <= result.size <= dumps.size
-  claim every i in 0..result.size { are_slip_scores(result[i], scenes, dumps[i]) }
+  claim result.size == dumps.size
+  claim every i in 0..dumps.size { are_slip_scores(result[i], scenes, dumps[i]) }
 
-  var unexplained = List<Size>(), count = 0
-  while count < dumps.size and unexplained.size < slip_batch_size {
-    invariant count <= dumps.size and unexplained.size <= min(count, slip_batch_size)
-    invariant every i in unexplained { i < count }
-    invariant every i in 0..count { unexplained.has(i) or are_slip_scores([], scenes, dumps[i]) }
-
-    if scores[count].all(score => score.mismatches > 0) { unexplained.push(count) }
-    count += 1
-  }
-
-  if unexplained.is_empty() { return List.filled(count, []) }
-
-  chosen = unexplained.map(i => dumps[i][..])
-  var by_slip = List<List<List<Score>>>()
-  for done, slip in Slip.all {
-    invariant by_slip.size == done and every k in 0..done {
-      by_slip[k].size == unexplained.size
-        and every at, i in unexplained { are_scores(by_slip[k][at], scenes, dumps[i], Slip.all[k]) }
-    }
-
-    by_slip.push(
-      if slip is :inverted {
-        unexplained.map(i => invert_scores(scores[i], scenes, dumps[i]))
-      } else {
-        score_under(slip, scenes, chosen)
-      }
-    )
-  }
-
-  var by_dump = List.filled(count, List<List<Score>>())
-  for at, i in unexplained {
-    invariant by_dump.size == count and every k in 0..count {
-      unexplained[at..].has(k) or are_slip_scores(by_dump[k], scenes, dumps[k])
-    }
-
-    own = by_slip.map(scored => scored[at])
-    prove every slip: Slip { are_scores(own[Int(slip)], scenes, dumps[i], slip) } by {
-      prove Slip.all[Int(slip)] == slip
-      prove identical(own[Int(slip)], by_slip[Int(slip)][at])
-    }
-
-    by_dump[i] = own
+  var by_dump = List.filled(dumps.size, ScoresBySlip())
+  for slip in Slip.all {
+    for i, scores in take score_slip(slip, scenes, dumps, unslipped) { by_dump[i].push(scores) }
   }
 
   by_dump
 }
 
+// Whether each dump fits the scenes, and has its true scores without a slip.
+spec fn are_all_scores(unslipped: [[Score]], scenes: [Scene], dumps: [[Picture]]) -> Bool {
+  unslipped.size == dumps.size and every i, pictures in dumps {
+    fits_first(pictures, scenes) and are_scores(unslipped[i], scenes, pictures, none)
+  }
+}
+
+// Returns each dump's scores with one slip.
+fn score_slip(
+  slip: Slip,
+  scenes: [Scene],
+  dumps: [[Picture]],
+  unslipped: [[Score]],
+) -> List<Scores> {
+  proved require are_all_scores(unslipped, scenes, dumps)
+
+  claim result.size == dumps.size
+  claim every i in 0..dumps.size { are_scores(result[i], scenes, dumps[i], slip) }
+
+  if slip is not :inverted { return score_under(slip, scenes, dumps) }
+  List.filled_by(dumps.size, i => invert_scores(unslipped[i], scenes, dumps[i]))
+}
+
 // Inverting doesn't work a layer at a time. But it gets wrong just the pixels that were right.
-fn invert_scores(scores: [Score], scenes: [Scene], pictures: [Picture]) -> List<Score> {
+fn invert_scores(scores: [Score], scenes: [Scene], pictures: [Picture]) -> Scores {
   proved require fits_first(pictures, scenes) and are_scores(scores, scenes, pictures, none)
 
   claim are_scores(result, scenes, pictures, :inverted)
@@ -219,7 +209,7 @@ fn invert_scores(scores: [Score], scenes: [Scene], pictures: [Picture]) -> List<
   scores.map(score => Score { ..score, mismatches: area - score.mismatches })
 }
 
-fn score_under(slip: Slip?, scenes: [Scene], dumps: [[Picture]]) -> List<List<Score>> {
+fn score_under(slip: Slip?, scenes: [Scene], dumps: [[Picture]]) -> List<Scores> {
   proved require slip is not some(:inverted)
     and every pictures in dumps { fits_first(pictures, scenes) }
 

@@ -4,7 +4,7 @@ import ./picture { count_mismatches }
 import ./random_dump { any_dump }
 
 // Draws every scene under every convention.
-fn plain_scores(scenes: [Scene], pictures: [Picture], slip: Slip? = none) -> List<Score> {
+fn plain_scores(scenes: [Scene], pictures: [Picture], slip: Slip? = none) -> Scores {
   conventions.map(convention => {
     var mismatches = 0
     for i, scene in scenes {
@@ -13,6 +13,15 @@ fn plain_scores(scenes: [Scene], pictures: [Picture], slip: Slip? = none) -> Lis
 
     Score { convention, mismatches }
   })
+}
+
+fn scores_of(scenes: [Scene], dumps: [List<Picture>]) -> List<Scores> {
+  score_all(scenes, dumps.map(pictures => pictures[..]))
+}
+
+fn slip_scores_of(scenes: [Scene], dumps: [List<Picture>]) -> List<ScoresBySlip> {
+  unslipped = scores_of(scenes, dumps)
+  score_slips(scenes, dumps.map(pictures => pictures[..]), unslipped.map(scores => scores[..]))
 }
 
 test "the scores are those of drawing each convention separately" (seed: u64) {
@@ -26,7 +35,7 @@ test "the scores are those of drawing each convention separately" (seed: u64) {
     Scene { width: 2, height: 2, shapes: [] },
   ]
   dumps = List.filled_by(2, _ => any_dump(edit rng, scenes, :one_in_each_picture))
-  expect score_all(scenes, dumps) == dumps.map(pictures => plain_scores(scenes, pictures))
+  expect scores_of(scenes, dumps) == dumps.map(pictures => plain_scores(scenes, pictures))
 }
 
 test "each slip's scores are those of drawing each convention with it" (seed: u64) {
@@ -38,7 +47,7 @@ test "each slip's scores are those of drawing each convention with it" (seed: u6
     Scene { width: 1, height: 1, shapes: [] },
   ]
   dumps = List.filled_by(2, _ => any_dump(edit rng, scenes, :one_in_each_picture))
-  expect score_slips(scenes, dumps, score_all(scenes, dumps))
+  expect slip_scores_of(scenes, dumps)
     == dumps.map(pictures => Slip.all.map(slip => plain_scores(scenes, pictures, slip)))
 }
 
@@ -48,23 +57,13 @@ test "a dump that stops early is scored as if its scenes were the only ones" (se
   scenes =
     List.filled_by(4, _ => Scene { ..generator.random_scene(seed, rng.below(70), 100), height: 3 })
   dumps = List.filled_by(3, _ => any_dump(edit rng, scenes[..rng.below(5)], :one_in_each_picture))
-  scores = score_all(scenes, dumps)
-  slip_scores = score_slips(scenes, dumps, scores)
+  scores = scores_of(scenes, dumps)
+  slip_scores = slip_scores_of(scenes, dumps)
   for i, pictures in dumps {
     own = scenes[..pictures.size]
     expect scores[i] == plain_scores(own, pictures)
-    expect slip_scores[i] == score_slips(own, [pictures], [scores[i]])[0]
+    expect slip_scores[i] == slip_scores_of(own, [pictures])[0]
   }
-}
-
-test "slips are scored for 64 dumps at a time, and not for those that a convention explains" {
-  scenes = [Scene { width: 1, height: 1, shapes: [] }]
-  var stray = Picture(1, 1)
-  stray.set(0, 0)
-  dumps: List<List<Picture>> =
-    List.filled_by(200, i => [if i % 2 == 0 { Picture(1, 1) } else { stray }])
-  expect score_slips(scenes, dumps, score_all(scenes, dumps)).map(by_slip => by_slip.size)
-    == List.filled_by(128, i => i % 2 * 13)
 }
 
 expect score_all(generator.fixed_scenes, []).is_empty()

@@ -10,7 +10,7 @@ import ./picture {
 }
 import ./reference
 import ./scene { Scene }
-import ./scoring { Score, are_scores, are_slip_scores, true_score }
+import ./scoring { Score, ScoreSheet, are_scores, is_true_sheet, true_score }
 import ./slip { Slip }
 
 const listed_mismatches = 10
@@ -54,13 +54,11 @@ pub spec fn matches(convention: Convention, scenes: [Scene], pictures: [Picture]
 pub fn decide(
   scenes: [Scene],
   pictures: [Picture],
-  scores: [Score],
-  slip_scores: [List<Score>],
+  sheet: ScoreSheet,
   permitted: Family,
 ) -> Verdict {
   require pictures.size == scenes.size
-  proved require fits(pictures, scenes) and are_scores(scores, scenes, pictures, none)
-  proved require are_slip_scores(slip_scores, scenes, pictures)
+  proved require fits(pictures, scenes) and is_true_sheet(sheet, scenes, pictures)
 
   claim never panics
   claim terminates
@@ -136,8 +134,8 @@ pub fn decide(
     }
   }
 
-  (best, closest_permitted) = closest_fits(scenes, pictures, none, scores, permitted)
-  slipped = best_slips(scenes, pictures, slip_scores, best, permitted)
+  (best, closest_permitted) = closest_fits(scenes, pictures, none, sheet.unslipped, permitted)
+  slipped = best_slips(scenes, pictures, sheet, best, permitted)
   prove every each: Convention {
     matches(each, scenes, pictures) == (true_score(scenes, pictures, each, none) == 0)
   } by {
@@ -233,11 +231,11 @@ spec fn are_best_slips(
 fn best_slips(
   scenes: [Scene],
   pictures: [Picture],
-  slip_scores: [List<Score>],
+  sheet: ScoreSheet,
   unslipped: Fit,
   permitted: Family,
 ) -> List<SlipFit> {
-  proved require are_slip_scores(slip_scores, scenes, pictures)
+  proved require is_true_sheet(sheet, scenes, pictures)
   proved require is_closest(unslipped, scenes, pictures, none, _ => true)
 
   claim (result.size == 0) == every slip: Slip {
@@ -248,7 +246,7 @@ fn best_slips(
 
   claim result.size == 0 or are_best_slips(result, Slip.all.size, scenes, pictures, permitted)
 
-  if slip_scores.is_empty() { return [] }
+  :scored(by_slip) = sheet.slipped else return []
 
   var tied = List<SlipFit>()
   for done, slip in Slip.all {
@@ -258,8 +256,7 @@ fn best_slips(
       tied.size > 0 and are_best_slips(tied, done, scenes, pictures, permitted)
     }
 
-    (best, closest_permitted) =
-      closest_fits(scenes, pictures, slip, slip_scores[Int(slip)], permitted)
+    (best, closest_permitted) = closest_fits(scenes, pictures, slip, by_slip[Int(slip)], permitted)
     if tied.size > 0 and best.mismatches < tied[0].best.mismatches { tied.clear() }
     if tied.is_empty() or best.mismatches == tied[0].best.mismatches {
       tied.push(SlipFit { slip, best, closest_permitted })

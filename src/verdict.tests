@@ -1,6 +1,7 @@
 import ./convention { conventions }
 import ./generator { fixed_scenes }
 import ./scene { parse }
+import ./scorer { Scorer }
 
 fn drawn(scenes: [Scene], convention: Convention) -> List<Picture> {
   scenes.map(scene => reference.draw(scene, convention))
@@ -11,17 +12,17 @@ fn judge(
   pictures: List<Picture>,
   permitted: Family = Family.standard(),
 ) -> Verdict {
-  scores = scoring.score_all(scenes, [pictures])
-  decide(scenes, pictures, scores[0], scoring.score_slips(scenes, [pictures], scores)[0], permitted)
+  var scorer = Scorer(scenes, [pictures[..]])
+  decide(scenes, pictures, scorer.sheet(0), permitted)
 }
 
 test "on the fixed scenes, a permitted convention passes as itself, and a mistake is found and fails" {
   set_time_limit(120s)
   standard = Family.standard()
-  all_scores =
-    scoring.score_all(fixed_scenes, conventions.map(convention => drawn(fixed_scenes, convention)))
+  dumps = conventions.map(convention => drawn(fixed_scenes, convention))
+  var scorer = Scorer(fixed_scenes, dumps.map(pictures => pictures[..]))
   for i, convention in conventions {
-    verdict = decide(fixed_scenes, drawn(fixed_scenes, convention), all_scores[i], [], standard)
+    verdict = decide(fixed_scenes, dumps[i], scorer.sheet(i), standard)
     expect verdict.best.mismatches == 0 and verdict.best.conventions.has(convention)
     if standard.has(convention) {
       expect verdict.best.conventions == [convention] and verdict.outcome == :passed(convention)
