@@ -87,11 +87,13 @@ pub fn Convention.choice(self, axis: Axis) -> Int {
   }
 }
 
+// Returns the position of its centers and vertices among all the pairs, with the centers first.
+pub fn Convention.grid_position(self) -> Int { Int(@centers) * Vertices.all.size + Int(@vertices) }
+
 // Returns a position in `conventions`, which has them in the order that `rules` lists the choices.
 pub fn Convention.position(self) -> Int {
-  grid = Int(@centers) * Vertices.all.size + Int(@vertices)
-  ((grid * Edges.all.size + Int(@edges)) * Rounding.all.size + Int(@rounding)) * Ends.all.size
-    + Int(@ends)
+  edges = @grid_position() * Edges.all.size + Int(@edges)
+  (edges * Rounding.all.size + Int(@rounding)) * Ends.all.size + Int(@ends)
 }
 
 pub const conventions: List<Convention> = combine_choices()

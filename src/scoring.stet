@@ -216,6 +216,7 @@ fn score_under(slip: Slip?, scenes: [Scene], dumps: [[Picture]]) -> List<Scores>
   claim result.size == dumps.size
   claim every entrant in 0..dumps.size { are_scores(result[entrant], scenes, dumps[entrant], slip) }
 
+  // These are in the order of `Convention.grid_position`.
   var grids = List<Grid>()
   for centers in Centers.all {
     for vertices in Vertices.all { grids.push(Grid { centers, vertices }) }
@@ -223,8 +224,7 @@ fn score_under(slip: Slip?, scenes: [Scene], dumps: [[Picture]]) -> List<Scores>
 
   tallies = parallel.map(grids, grid => tally_grid(grid, slip, scenes, dumps))
   List.filled_by(dumps.size, entrant => conventions.map(convention => {
-    grid = Int(convention.centers) * Vertices.all.size + Int(convention.vertices)
-    Score { convention, mismatches: tallies[grid][entrant].total(convention) }
+    Score { convention, mismatches: tallies[convention.grid_position()][entrant].total(convention) }
   }))
 }
 
@@ -303,10 +303,17 @@ fn draw_layers(scene: Scene, grid: Grid, slip: Slip?) -> Layers {
   if scene.shapes.any(shape => shape is :line(_, _) and not is_left_out(shape, scene, slip)) {
     layers.lines = List.filled(line_rules, Picture(scene.width, scene.height))
     for done, rounding in Rounding.all {
-      invariant has_first_line_layers(layers.lines, scene, grid, slip, 4 * done)
+      // Each rounding rule has a layer for every endpoint rule.
+      invariant has_first_line_layers(layers.lines, scene, grid, slip, done * Ends.all.size)
 
       for ends_done, ends in Ends.all {
-        invariant has_first_line_layers(layers.lines, scene, grid, slip, 4 * done + ends_done)
+        invariant has_first_line_layers(
+          layers.lines,
+          scene,
+          grid,
+          slip,
+          done * Ends.all.size + ends_done,
+        )
 
         edit layer = layers.lines[line_rule(rounding, ends)]
         reference.draw_lines(edit layer, scene, grid, rounding, ends, slip)
