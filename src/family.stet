@@ -69,8 +69,6 @@ pub fn Family.amended(self, text: Str) -> Family fails BadFamily {
     (name, some(choices)) = word.cut('=')
       else fail BadFamily { message: "expected AXIS=CHOICE, but found '{word}'" }
 
-    if name == "slip" { fail BadFamily { message: "a slip is always a mistake" } }
-
     axis = Axis.from_name(name) else {
       axes = Axis.all.map(each => each.name).join(", ")
       fail BadFamily { message: "there's no axis '{name}': the axes are {axes}" }

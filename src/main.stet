@@ -7,12 +7,12 @@ must terminate
 import cli
 import io
 import system
-import ./convention { Axis, Convention }
+import ./convention { Axis }
 import ./dump { Dump }
+import ./explanation
 import ./family { Family }
 import ./generator
 import ./picture { Picture, Side }
-import ./reference
 import ./report { Rejection }
 import ./scene { Scene }
 import ./scorer { Scorer }
@@ -93,14 +93,15 @@ fn run(command: Command) -> u8 {
   match command {
     :scenes(options) => print_scenes(options)
     :draw(file, options) => {
-      (convention, slip) = parse_explanation(options.convention else "")
+      explained = explanation.parse(options.convention else "") catch e {
+        fail Trouble { message: "--as: {e.message}" }
+      }
+
       scenes = read_scenes(file)
-      io.with_stdout(
-        add => for each in scenes { add(dump.write(reference.draw(each, convention, slip))) }
-      )
+      io.with_stdout(add => for each in scenes { add(dump.write(explained.draw(each))) })
     }
     :judge(file, dumps, options) => {
-      permitted = Family.standard().amended(options.permit else "") catch e {
+      permitted = explanation.parse_permitted(options.permit else "") catch e {
         fail Trouble { message: "--permit: {e.message}" }
       }
 
@@ -119,32 +120,6 @@ fn print_scenes(options: SceneOptions) {
       add(generator.random_scene(options.seed, i, options.size).text())
     }
   })
-}
-
-fn parse_explanation(text: Str) -> (Convention, Slip?) {
-  convention =
-    parse_convention(text.words().filter(word => not word.starts_with("slip=")).join(" "))
-  match text.words().filter_map(word => word.strip_prefix("slip=")) {
-    [] => (convention, none)
-    [label] => (convention, parse_slip(label))
-    else => fail Trouble { message: "--as: slip is given twice" }
-  }
-}
-
-fn parse_slip(label: Str) -> Slip {
-  Slip.all.first_where(slip => slip.label() == label) else {
-    labels = Slip.all.map(slip => slip.label()).join(", ")
-    fail Trouble { message: "--as: slip can't be '{label}': give just one of {labels}" }
-  }
-}
-
-fn parse_convention(text: Str) -> Convention {
-  named = Family.of(Convention {}).amended(text) catch e {
-    fail Trouble { message: "--as: {e.message}" }
-  }
-
-  [only] = named.members() else fail Trouble { message: "--as: give just one choice for each axis" }
-  only
 }
 
 fn read_scenes(file: cli.FileOrDash) -> List<Scene> {

@@ -3,6 +3,7 @@ import printf
 import ./convention { Axis }
 import ./dump { Damage, Dump }
 import ./enlarge
+import ./explanation { slip_word, with_slip }
 import ./family { Family, group }
 import ./picture { Picture }
 import ./scene { Scene }
@@ -54,7 +55,7 @@ fn explain(verdict: Verdict, scenes: [Scene], pictures: [Picture], permitted: Fa
 fn pixels(count: Int) -> Text { count.with_noun("pixel", "pixels") }
 
 fn heading(best: Fit, scenes: [Scene]) -> Text {
-  if best.mismatches == 0 {
+  if best.is_exact() {
     "  Every pixel of {scenes.size.with_noun("scene", "scenes")} is explained by:\n"
   } else {
     "  No convention explains every pixel. The best fit, with {pixels(best.mismatches)} wrong, is:\n"
@@ -65,12 +66,12 @@ fn list_slips(slipped: [SlipFit], permitted: Family) -> Text {
   var text = ""
   for fit in slipped {
     for family in group(fit.best.conventions) {
-      text.add("    {family} slip={fit.slip.label()} (not permitted)\n")
+      text.add("    {with_slip(family, fit.slip)} (not permitted)\n")
       if fit.best.is_far_better_than(fit.closest_permitted) {
         for axis in Axis.all { text.add(list_mistakes(family, axis, permitted)) }
       }
 
-      text.add("      slip={fit.slip.label()}: {fit.slip.meaning}\n")
+      text.add("      {slip_word(fit.slip)}: {fit.slip.meaning}\n")
     }
   }
 
@@ -121,8 +122,7 @@ fn list_mistakes(family: Family, axis: Axis, permitted: Family) -> Text {
 }
 
 fn show_disagreement(shown: Disagreement, scene: Scene, submitted: Picture) -> Text {
-  suffix = if shown.slip is some(slip) { " slip={slip.label()}" } else { "" }
-  var text = "\n  Compared with {Family.of(shown.convention)}{suffix},\n"
+  var text = "\n  Compared with {shown.against},\n"
   text.add("  the simplest scene that disagrees is number {shown.scene + 1}:\n")
   for line in scene.text().lines() { text.add("    {line}\n") }
 

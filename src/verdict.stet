@@ -4,6 +4,7 @@ part proofs/verdict
 
 import ./convention { Convention, conventions, is_listed }
 import ./dump { Dump, fits }
+import ./explanation { Explanation }
 import ./family { Family }
 import ./picture {
   Mismatch, Picture, count_mismatches, first_mismatches, is_real, lists_first, wrong_pixels,
@@ -18,6 +19,8 @@ const listed_mismatches = 10
 // Conventions that tie, and how many pixels each of them gets wrong.
 pub data Fit { mismatches: Int, conventions: List<Convention> }
 
+pub fn Fit.is_exact(self) -> Bool { @mismatches == 0 }
+
 // Whether this fit gets fewer than half as many pixels wrong as the other. It takes that to name a
 // slip or to blame a mistake.
 pub fn Fit.is_far_better_than(self, other: Fit) -> Bool { 2 * i128(@mismatches) < other.mismatches }
@@ -25,12 +28,9 @@ pub fn Fit.is_far_better_than(self, other: Fit) -> Bool { 2 * i128(@mismatches) 
 // The best conventions to go with a slip, and the best of the permitted ones.
 pub data SlipFit { slip: Slip, best: Fit, closest_permitted: Fit }
 
-data Tie { convention: Convention, slip: Slip }
-
 pub data Disagreement {
   scene: Size,
-  convention: Convention,
-  slip: Slip?,
+  against: Explanation,
   expected: Picture,
   count: Int,
   first: List<Mismatch>,
@@ -93,16 +93,17 @@ pub fn decide(
   // A failure with a slip is shown against the first tie, without its slip if that explains it all.
   claim if result.outcome is :failed(shown) and result.slipped.size > 0 {
     any slip: Slip {
-      is_first_tie(shown.convention, slip, result.slipped, permitted)
-        and shown.slip == if result.slipped[0].best.mismatches == 0 { none } else { some(slip) }
+      is_first_tie(shown.against.convention, slip, result.slipped, permitted)
+        and shown.against.slip
+          == if result.slipped[0].best.mismatches == 0 { none } else { some(slip) }
     }
   }
 
   // Any other is shown against the best fit. If that leaves nothing to show, or a permitted
   // convention is as good, it's shown against the closest permitted one.
   claim if result.outcome is :failed(shown) and result.slipped.size == 0 {
-    shown.slip is none
-      and shown.convention
+    shown.against.slip is none
+      and shown.against.convention
         == if result.best.mismatches == 0
             or result.best.conventions.any(each => permitted.has(each)) {
               result.closest_permitted.conventions[0]
@@ -114,7 +115,8 @@ pub fn decide(
   // The scene really disagrees, and its count and its first ten mismatches are right.
   claim if result.outcome is :failed(shown) {
     shown.scene < scenes.size
-      and shown.expected == reference.draw(scenes[shown.scene], shown.convention, shown.slip)
+      and shown.expected
+        == reference.draw(scenes[shown.scene], shown.against.convention, shown.against.slip)
       and shown.expected != pictures[shown.scene]
       and every mismatch in shown.first { is_real(mismatch, shown.expected, pictures[shown.scene]) }
   }
@@ -129,7 +131,7 @@ pub fn decide(
   claim if result.outcome is :failed(shown) {
     every i in 0..scenes.size {
       if is_preferred(scenes, i, shown.scene) {
-        reference.draw(scenes[i], shown.convention, shown.slip) == pictures[i]
+        reference.draw(scenes[i], shown.against.convention, shown.against.slip) == pictures[i]
       }
     }
   }
@@ -142,25 +144,34 @@ pub fn decide(
     scoring.zero_means_every_picture_matches(scenes, pictures, each, none)
   }
 
-  // If a slip explains every pixel, what's left to show is the slip itself. If a mistake does, it's
-  // how that differs from what's permitted.
-  (convention, slip): (Convention, Slip?) = if slipped.size > 0 {
-    tie = first_tie(slipped, permitted)
-    (tie.convention, if slipped[0].best.mismatches == 0 { none } else { tie.slip })
-  } else if 0 < best.mismatches < closest_permitted.mismatches {
-    (best.conventions[0], none)
-  } else {
-    (closest_permitted.conventions[0], none)
-  }
-
-  proof scoring.zero_means_every_picture_matches(scenes, pictures, convention, slip)
-  outcome: Outcome = match simplest_disagreement(scenes, pictures, convention, slip) {
-    some(i) => :failed(compare(i, scenes[i], convention, slip, pictures[i]))
-    none if slip is none and permitted.has(convention) => :passed(convention)
+  against = shown_against(best, closest_permitted, slipped, permitted)
+  proof scoring.zero_means_every_picture_matches(scenes, pictures, against.convention, against.slip)
+  outcome: Outcome = match simplest_disagreement(scenes, pictures, against) {
+    some(i) => :failed(compare(i, scenes[i], against, pictures[i]))
+    none if against.is_permitted(permitted) => :passed(against.convention)
     none => panic("an explanation that scored mismatches has none")
   }
 
   Verdict { best, closest_permitted, slipped, outcome }
+}
+
+// Chooses the explanation that the pictures are compared with. That's the best fit, so long as it
+// leaves some pixels wrong. If it doesn't, what's left to show is the slip or the mistake itself.
+fn shown_against(
+  best: Fit,
+  closest_permitted: Fit,
+  slipped: [SlipFit],
+  permitted: Family,
+) -> Explanation {
+  if slipped.size > 0 {
+    tie = first_tie(slipped, permitted)
+    return if slipped[0].best.is_exact() { Explanation { ..tie, slip: none } } else { tie }
+  }
+
+  // Permitted conventions come first in a tie.
+  is_mistake = best.mismatches < closest_permitted.mismatches
+  fit = if is_mistake and not best.is_exact() { best } else { closest_permitted }
+  Explanation { convention: fit.conventions[0] }
 }
 
 // Returns the best fit under a slip or under none, and the best that has permitted conventions.
@@ -290,24 +301,26 @@ spec fn is_first_tie(
     }
 }
 
-fn first_tie(slipped: [SlipFit], permitted: Family) -> Tie {
+fn first_tie(slipped: [SlipFit], permitted: Family) -> Explanation {
   proved require slipped.size > 0 and slipped[0].best.conventions.size > 0
 
-  claim is_first_tie(result.convention, result.slip, slipped, permitted)
+  claim result.slip is some(slip) and is_first_tie(result.convention, slip, slipped, permitted)
 
-  var first = Tie { convention: slipped[0].best.conventions[0], slip: slipped[0].slip }
+  var first = Explanation { convention: slipped[0].best.conventions[0], slip: slipped[0].slip }
   for fit in slipped {
     for convention in fit.best.conventions {
-      tie = Tie { convention, slip: fit.slip }
-      if tie.rank(permitted) < first.rank(permitted) { first = tie }
+      tie = Explanation { convention, slip: fit.slip }
+      if rank(tie, permitted) < rank(first, permitted) { first = tie }
     }
   }
 
   first
 }
 
-fn Tie.rank(self, permitted: Family) -> (Bool, Int, Int) {
-  (not permitted.has(@convention), @convention.position(), Int(@slip))
+// Of explanations that tie, the one with the lowest rank comes first.
+fn rank(tie: Explanation, permitted: Family) -> (Bool, Int, Int) {
+  slip_position = if tie.slip is some(slip) { Int(slip) } else { -1 }
+  (not permitted.has(tie.convention), tie.convention.position(), slip_position)
 }
 
 // Whether no candidate gets fewer pixels wrong than the fit says, and the fit lists just those that
@@ -369,50 +382,39 @@ fn is_simpler(a: Scene, b: Scene) -> Bool {
 }
 
 // Of scenes that are equally simple, this returns the first.
-fn simplest_disagreement(
-  scenes: [Scene],
-  pictures: [Picture],
-  convention: Convention,
-  slip: Slip?,
-) -> Size? {
+fn simplest_disagreement(scenes: [Scene], pictures: [Picture], against: Explanation) -> Size? {
   require pictures.size == scenes.size
 
   claim if result is some(found) {
-    found < scenes.size and reference.draw(scenes[found], convention, slip) != pictures[found]
+    found < scenes.size and against.draw(scenes[found]) != pictures[found]
   }
 
   claim every i in 0..scenes.size {
-    reference.draw(scenes[i], convention, slip) == pictures[i]
+    against.draw(scenes[i]) == pictures[i]
       or result is some(found) and not is_preferred(scenes, i, found)
   }
 
   var simplest: Size? = none
   for i, scene in scenes {
     if simplest is some(found) and not is_simpler(scene, scenes[found]) { continue }
-    if reference.draw(scene, convention, slip) != pictures[i] { simplest = i }
+    if against.draw(scene) != pictures[i] { simplest = i }
   }
 
   simplest
 }
 
-fn compare(
-  index: Size,
-  scene: Scene,
-  convention: Convention,
-  slip: Slip?,
-  submitted: Picture,
-) -> Disagreement {
+fn compare(index: Size, scene: Scene, against: Explanation, submitted: Picture) -> Disagreement {
   proved require submitted.width == scene.width and submitted.height == scene.height
 
-  claim result.scene == index and result.convention == convention and result.slip == slip
-  claim result.expected == reference.draw(scene, convention, slip)
+  claim result.scene == index and result.against == against
+  claim result.expected == against.draw(scene)
   claim result.count == wrong_pixels(result.expected, submitted)
   claim lists_first(result.first, result.expected, submitted, listed_mismatches)
   claim if result.expected != submitted { result.first.size > 0 }
 
-  expected = reference.draw(scene, convention, slip)
+  expected = against.draw(scene)
   count = count_mismatches(expected, submitted)
   first = first_mismatches(expected, submitted, listed_mismatches)
   proof picture.equal_means_no_wrong_pixels(expected, submitted)
-  Disagreement { scene: index, convention, slip, expected, count, first }
+  Disagreement { scene: index, against, expected, count, first }
 }

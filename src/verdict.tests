@@ -28,7 +28,7 @@ test "on the fixed scenes, a permitted convention passes as itself, and a mistak
       expect verdict.best.conventions == [convention] and verdict.outcome == :passed(convention)
     } else {
       expect verdict.outcome is :failed(shown)
-        and standard.has(shown.convention)
+        and standard.has(shown.against.convention)
         and shown.count > 0
     }
   }
@@ -87,7 +87,7 @@ test "each slip is found, on top of a permitted convention or a mistake" {
   expect verdict.slipped is [only]
     and (only.slip, only.best.mismatches) == (slip, 0)
     and only.best.conventions.has(convention)
-  expect verdict.outcome is :failed(shown) and shown.slip is none
+  expect verdict.outcome is :failed(shown) and shown.against.slip is none
 }
 
 test "a slip that makes no difference is never mentioned, and the entrant passes" {
@@ -108,5 +108,5 @@ test "the first tie has a permitted convention, then the first convention, then 
   expect first_tie([first, tying(:short, permitted)], Family.standard()).slip == :short
   expect first_tie([first, tying(:short, mistake)], Family.standard()).slip == :flipped
   expect first_tie([tying(:flipped, permitted), tying(:short, Convention {})], Family.standard())
-    == Tie { convention: Convention {}, slip: :short }
+    == Explanation { convention: Convention {}, slip: :short }
 }
