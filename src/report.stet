@@ -1,13 +1,14 @@
 // Words the report that each entrant gets.
 import printf
-import ./convention { Axis }
+import ./convention { Axis, Convention }
 import ./dump { Damage, Dump }
 import ./enlarge
-import ./explanation { slip_word, with_slip }
+import ./explanation { Explanation, slip_word, with_slip }
 import ./family { Family, group }
 import ./picture { Picture }
 import ./scene { Scene }
-import ./verdict { Disagreement, Fit, SlipFit, Verdict }
+import ./slip { Slip }
+import ./verdict { Disagreement, Fit, Fits, SlipFits, Verdict }
 
 // Why a dump fails without being judged. `too_large` has the limit, in bytes.
 pub type Rejection = no_pictures(Damage) | too_large(Size)
@@ -40,9 +41,9 @@ fn headline(name: Str, has_passed: Bool) -> Text {
 
 fn explain(verdict: Verdict, scenes: [Scene], pictures: [Picture], permitted: Family) -> Text {
   var text = if verdict.slipped.first() is some(first) {
-    heading(first.best, scenes) + list_slips(verdict.slipped, permitted)
+    heading(first.fits.best, scenes) + list_slipped(verdict.slipped, permitted)
   } else {
-    heading(verdict.best, scenes) + list_conventions(verdict, permitted)
+    heading(verdict.unslipped.best, scenes) + list_unslipped(verdict.unslipped, permitted)
   }
 
   if verdict.outcome is :failed(shown) {
@@ -62,47 +63,49 @@ fn heading(best: Fit, scenes: [Scene]) -> Text {
   }
 }
 
-fn list_slips(slipped: [SlipFit], permitted: Family) -> Text {
+fn list_slipped(slipped: [SlipFits], permitted: Family) -> Text {
   var text = ""
-  for fit in slipped {
-    for family in group(fit.best.conventions) {
-      text.add("    {with_slip(family, fit.slip)} (not permitted)\n")
-      if fit.best.is_far_better_than(fit.closest_permitted) {
-        for axis in Axis.all { text.add(list_mistakes(family, axis, permitted)) }
-      }
-
-      text.add("      {slip_word(fit.slip)}: {fit.slip.meaning}\n")
-    }
+  for named in slipped {
+    is_to_blame = named.fits.is_clear_mistake()
+    text.add(list_fit(named.fits.best, named.slip, permitted, is_to_blame))
   }
 
-  text + count_ties(slipped.sum(fit => fit.best.conventions.size))
+  text + count_ties(slipped.sum(named => named.fits.best.conventions.size))
 }
 
-fn list_conventions(verdict: Verdict, permitted: Family) -> Text {
-  (best, closest) = (verdict.best, verdict.closest_permitted)
-  var text = list_fit(best, permitted, is_to_blame: best.is_far_better_than(closest))
-  if closest.mismatches > best.mismatches {
+fn list_unslipped(fits: Fits, permitted: Family) -> Text {
+  (best, closest) = (fits.best, fits.closest_permitted)
+  var text = list_fit(best, none, permitted, is_to_blame: fits.is_clear_mistake())
+  text.add(count_ties(best.conventions.size))
+  if fits.is_mistake() {
     text.add("  The closest permitted convention, with {pixels(closest.mismatches)} wrong, is:\n")
-    text.add(list_fit(closest, permitted, is_to_blame: false))
+    text.add(list_fit(closest, none, permitted, is_to_blame: false))
+    text.add(count_ties(closest.conventions.size))
   }
 
   text
 }
 
-// Lists every convention of the fit, with the permitted ones first.
-fn list_fit(fit: Fit, permitted: Family, is_to_blame: Bool) -> Text {
-  allowed = group(fit.conventions.filter(each => permitted.has(each)))
-  mistaken = group(fit.conventions.filter(each => not permitted.has(each)))
+// Lists every explanation that the fit's conventions make with the slip, the permitted ones first.
+fn list_fit(fit: Fit, slip: Slip?, permitted: Family, is_to_blame: Bool) -> Text {
+  var allowed = List<Convention>(), mistaken = List<Convention>()
+  for convention in fit.conventions {
+    tie = Explanation { convention, slip }
+    if tie.is_permitted(permitted) { allowed.push(convention) } else { mistaken.push(convention) }
+  }
+
   var text = ""
-  for family in allowed { text.add("    {family}\n") }
-  for family in mistaken {
-    text.add("    {family} (not permitted)\n")
+  for family in group(allowed) { text.add("    {family}\n") }
+  for family in group(mistaken) {
+    text.add("    {with_slip(family, slip)} (not permitted)\n")
     if is_to_blame {
       for axis in Axis.all { text.add(list_mistakes(family, axis, permitted)) }
     }
+
+    if slip is some(made) { text.add("      {slip_word(made)}: {made.meaning}\n") }
   }
 
-  text + count_ties(fit.conventions.size)
+  text
 }
 
 fn count_ties(count: Int) -> Text {

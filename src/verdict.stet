@@ -3,7 +3,7 @@
 part proofs/verdict
 
 import ./convention { Convention, conventions, is_listed }
-import ./dump { Dump, fits }
+import ./dump { Dump }
 import ./explanation { Explanation }
 import ./family { Family }
 import ./picture {
@@ -25,8 +25,16 @@ pub fn Fit.is_exact(self) -> Bool { @mismatches == 0 }
 // slip or to blame a mistake.
 pub fn Fit.is_far_better_than(self, other: Fit) -> Bool { 2 * i128(@mismatches) < other.mismatches }
 
-// The best conventions to go with a slip, and the best of the permitted ones.
-pub data SlipFit { slip: Slip, best: Fit, closest_permitted: Fit }
+// The best conventions and the best of the permitted ones, all with the same slip or with none.
+pub data Fits { best: Fit, closest_permitted: Fit }
+
+// Whether every permitted convention does worse than the best.
+pub fn Fits.is_mistake(self) -> Bool { @best.mismatches < @closest_permitted.mismatches }
+
+// Whether they do so much worse that the best fit's mistakes are to blame.
+pub fn Fits.is_clear_mistake(self) -> Bool { @best.is_far_better_than(@closest_permitted) }
+
+pub data SlipFits { slip: Slip, fits: Fits }
 
 pub data Disagreement {
   scene: Size,
@@ -38,12 +46,14 @@ pub data Disagreement {
 
 pub type Outcome = passed(Convention) | failed(Disagreement)
 
-// `best` and `closest_permitted` have no slip. `slipped` is empty unless it replaces them.
-pub data Verdict { best: Fit, closest_permitted: Fit, slipped: List<SlipFit>, outcome: Outcome }
+// `slipped` has the slips that tie. It's empty unless they're far better than `unslipped`.
+pub data Verdict { unslipped: Fits, slipped: List<SlipFits>, outcome: Outcome }
 
 // Whether the dump that this verdict is on passes. A damaged one never does, however right its
 // whole pictures are.
-pub fn Verdict.passes(self, dump: Dump) -> Bool { dump.damage is none and @outcome is :passed(_) }
+pub fn Verdict.passes(self, parsed: Dump) -> Bool {
+  parsed.damage is none and @outcome is :passed(_)
+}
 
 // Whether a convention's reference pictures are the entrant's, in every scene.
 pub spec fn matches(convention: Convention, scenes: [Scene], pictures: [Picture]) -> Bool {
@@ -58,7 +68,7 @@ pub fn decide(
   permitted: Family,
 ) -> Verdict {
   require pictures.size == scenes.size
-  proved require fits(pictures, scenes) and is_true_sheet(sheet, scenes, pictures)
+  proved require dump.fits(pictures, scenes) and is_true_sheet(sheet, scenes, pictures)
 
   claim never panics
   claim terminates
@@ -75,14 +85,13 @@ pub fn decide(
   }
 
   // Each fit has all the conventions that get the fewest pixels wrong, and no other.
-  claim is_closest(result.best, scenes, pictures, none, _ => true)
-  claim is_closest(result.closest_permitted, scenes, pictures, none, each => permitted.has(each))
+  claim are_closest(result.unslipped, scenes, pictures, none, permitted)
 
   // I'm told of a slip exactly when one gets fewer than half as many pixels wrong as every
   // convention without. Then all the best are listed, and no others. I'm never told if I pass.
   claim (result.slipped.size == 0) == every slip: Slip {
     every convention: Convention {
-      2 * true_score(scenes, pictures, convention, slip) >= result.best.mismatches
+      2 * true_score(scenes, pictures, convention, slip) >= result.unslipped.best.mismatches
     }
   }
 
@@ -95,7 +104,7 @@ pub fn decide(
     any slip: Slip {
       is_first_tie(shown.against.convention, slip, result.slipped, permitted)
         and shown.against.slip
-          == if result.slipped[0].best.mismatches == 0 { none } else { some(slip) }
+          == if result.slipped[0].fits.best.mismatches == 0 { none } else { some(slip) }
     }
   }
 
@@ -104,11 +113,11 @@ pub fn decide(
   claim if result.outcome is :failed(shown) and result.slipped.size == 0 {
     shown.against.slip is none
       and shown.against.convention
-        == if result.best.mismatches == 0
-            or result.best.conventions.any(each => permitted.has(each)) {
-              result.closest_permitted.conventions[0]
+        == if result.unslipped.best.mismatches == 0
+            or result.unslipped.best.conventions.any(each => permitted.has(each)) {
+              result.unslipped.closest_permitted.conventions[0]
             } else {
-              result.best.conventions[0]
+              result.unslipped.best.conventions[0]
             }
   }
 
@@ -136,15 +145,15 @@ pub fn decide(
     }
   }
 
-  (best, closest_permitted) = closest_fits(scenes, pictures, none, sheet.unslipped, permitted)
-  slipped = best_slips(scenes, pictures, sheet, best, permitted)
+  unslipped = closest_fits(scenes, pictures, none, sheet.unslipped, permitted)
+  slipped = best_slips(scenes, pictures, sheet, unslipped.best, permitted)
   prove every each: Convention {
     matches(each, scenes, pictures) == (true_score(scenes, pictures, each, none) == 0)
   } by {
     scoring.zero_means_every_picture_matches(scenes, pictures, each, none)
   }
 
-  against = shown_against(best, closest_permitted, slipped, permitted)
+  against = shown_against(unslipped, slipped, permitted)
   proof scoring.zero_means_every_picture_matches(scenes, pictures, against.convention, against.slip)
   outcome: Outcome = match simplest_disagreement(scenes, pictures, against) {
     some(i) => :failed(compare(i, scenes[i], against, pictures[i]))
@@ -152,40 +161,33 @@ pub fn decide(
     none => panic("an explanation that scored mismatches has none")
   }
 
-  Verdict { best, closest_permitted, slipped, outcome }
+  Verdict { unslipped, slipped, outcome }
 }
 
 // Chooses the explanation that the pictures are compared with. That's the best fit, so long as it
 // leaves some pixels wrong. If it doesn't, what's left to show is the slip or the mistake itself.
-fn shown_against(
-  best: Fit,
-  closest_permitted: Fit,
-  slipped: [SlipFit],
-  permitted: Family,
-) -> Explanation {
+fn shown_against(unslipped: Fits, slipped: [SlipFits], permitted: Family) -> Explanation {
   if slipped.size > 0 {
     tie = first_tie(slipped, permitted)
-    return if slipped[0].best.is_exact() { Explanation { ..tie, slip: none } } else { tie }
+    return if slipped[0].fits.best.is_exact() { Explanation { ..tie, slip: none } } else { tie }
   }
 
   // Permitted conventions come first in a tie.
-  is_mistake = best.mismatches < closest_permitted.mismatches
-  fit = if is_mistake and not best.is_exact() { best } else { closest_permitted }
+  is_inexact_mistake = unslipped.is_mistake() and not unslipped.best.is_exact()
+  fit = if is_inexact_mistake { unslipped.best } else { unslipped.closest_permitted }
   Explanation { convention: fit.conventions[0] }
 }
 
-// Returns the best fit under a slip or under none, and the best that has permitted conventions.
 fn closest_fits(
   scenes: [Scene],
   pictures: [Picture],
   slip: Slip?,
   scores: [Score],
   permitted: Family,
-) -> (Fit, Fit) {
+) -> Fits {
   proved require are_scores(scores, scenes, pictures, slip)
 
-  claim is_closest(result.0, scenes, pictures, slip, _ => true)
-  claim is_closest(result.1, scenes, pictures, slip, each => permitted.has(each))
+  claim are_closest(result, scenes, pictures, slip, permitted)
 
   proof some_score_is_permitted(scores, scenes, pictures, slip, permitted)
   best = best_fit(scores)
@@ -202,13 +204,13 @@ fn closest_fits(
     )
   }
 
-  (best, closest_permitted)
+  Fits { best, closest_permitted }
 }
 
 // Whether these are, in order and each with its fits, just those of the first `count` slips that
 // get the fewest pixels wrong.
 spec fn are_best_slips(
-  slipped: [SlipFit],
+  slipped: [SlipFits],
   count: Int,
   scenes: [Scene],
   pictures: [Picture],
@@ -216,23 +218,16 @@ spec fn are_best_slips(
 ) -> Bool {
   require slipped.size > 0
 
-  fewest = slipped[0].best.mismatches
+  fewest = slipped[0].fits.best.mismatches
   (every i in 1..slipped.size { Int(slipped[i - 1].slip) < Int(slipped[i].slip) })
-    and (every fit in slipped {
-      Int(fit.slip) < count
-        and fit.best.mismatches == fewest
-        and is_closest(fit.best, scenes, pictures, fit.slip, _ => true)
-        and is_closest(
-          fit.closest_permitted,
-          scenes,
-          pictures,
-          fit.slip,
-          each => permitted.has(each),
-        )
+    and (every named in slipped {
+      Int(named.slip) < count
+        and named.fits.best.mismatches == fewest
+        and are_closest(named.fits, scenes, pictures, named.slip, permitted)
     })
     and every slip: Slip {
       Int(slip) >= count
-        or (any fit in slipped { fit.slip == slip })
+        or (any named in slipped { named.slip == slip })
         or every convention: Convention { true_score(scenes, pictures, convention, slip) > fewest }
     }
 }
@@ -245,7 +240,7 @@ fn best_slips(
   sheet: ScoreSheet,
   unslipped: Fit,
   permitted: Family,
-) -> List<SlipFit> {
+) -> List<SlipFits> {
   proved require is_true_sheet(sheet, scenes, pictures)
   proved require is_closest(unslipped, scenes, pictures, none, _ => true)
 
@@ -259,7 +254,7 @@ fn best_slips(
 
   :scored(by_slip) = sheet.slipped else return []
 
-  var tied = List<SlipFit>()
+  var tied = List<SlipFits>()
   for done, slip in Slip.all {
     invariant if done == 0 {
       tied.size == 0
@@ -267,16 +262,16 @@ fn best_slips(
       tied.size > 0 and are_best_slips(tied, done, scenes, pictures, permitted)
     }
 
-    (best, closest_permitted) = closest_fits(scenes, pictures, slip, by_slip[Int(slip)], permitted)
-    if tied.size > 0 and best.mismatches < tied[0].best.mismatches { tied.clear() }
-    if tied.is_empty() or best.mismatches == tied[0].best.mismatches {
-      tied.push(SlipFit { slip, best, closest_permitted })
+    fits = closest_fits(scenes, pictures, slip, by_slip[Int(slip)], permitted)
+    if tied.size > 0 and fits.best.mismatches < tied[0].fits.best.mismatches { tied.clear() }
+    if tied.is_empty() or fits.best.mismatches == tied[0].fits.best.mismatches {
+      tied.push(SlipFits { slip, fits })
     }
   }
 
-  prove true_score(scenes, pictures, tied[0].best.conventions[0], tied[0].slip)
-    == tied[0].best.mismatches
-  if tied[0].best.is_far_better_than(unslipped) { tied } else { [] }
+  prove true_score(scenes, pictures, tied[0].fits.best.conventions[0], tied[0].slip)
+    == tied[0].fits.best.mismatches
+  if tied[0].fits.best.is_far_better_than(unslipped) { tied } else { [] }
 }
 
 // Whether this is one of the ties, and none comes before it. Those with permitted conventions come
@@ -284,32 +279,34 @@ fn best_slips(
 spec fn is_first_tie(
   convention: Convention,
   slip: Slip,
-  slipped: [SlipFit],
+  slipped: [SlipFits],
   permitted: Family,
 ) -> Bool {
-  (any fit in slipped { fit.slip == slip and fit.best.conventions.has(convention) })
-    and every fit in slipped {
-      every other in fit.best.conventions {
+  (any named in slipped {
+    named.slip == slip and named.fits.best.conventions.has(convention)
+  })
+    and every named in slipped {
+      every other in named.fits.best.conventions {
         if permitted.has(other) != permitted.has(convention) {
           permitted.has(convention)
         } else if other != convention {
           convention.position() < other.position()
         } else {
-          Int(slip) <= Int(fit.slip)
+          Int(slip) <= Int(named.slip)
         }
       }
     }
 }
 
-fn first_tie(slipped: [SlipFit], permitted: Family) -> Explanation {
-  proved require slipped.size > 0 and slipped[0].best.conventions.size > 0
+fn first_tie(slipped: [SlipFits], permitted: Family) -> Explanation {
+  proved require slipped.size > 0 and slipped[0].fits.best.conventions.size > 0
 
   claim result.slip is some(slip) and is_first_tie(result.convention, slip, slipped, permitted)
 
-  var first = Explanation { convention: slipped[0].best.conventions[0], slip: slipped[0].slip }
-  for fit in slipped {
-    for convention in fit.best.conventions {
-      tie = Explanation { convention, slip: fit.slip }
+  var first = Explanation { convention: slipped[0].fits.best.conventions[0], slip: slipped[0].slip }
+  for named in slipped {
+    for convention in named.fits.best.conventions {
+      tie = Explanation { convention, slip: named.slip }
       if rank(tie, permitted) < rank(first, permitted) { first = tie }
     }
   }
@@ -321,6 +318,18 @@ fn first_tie(slipped: [SlipFit], permitted: Family) -> Explanation {
 fn rank(tie: Explanation, permitted: Family) -> (Bool, Int, Int) {
   slip_position = if tie.slip is some(slip) { Int(slip) } else { -1 }
   (not permitted.has(tie.convention), tie.convention.position(), slip_position)
+}
+
+// Whether one fit is the closest of all the conventions, and the other of the permitted ones.
+spec fn are_closest(
+  fits: Fits,
+  scenes: [Scene],
+  pictures: [Picture],
+  slip: Slip?,
+  permitted: Family,
+) -> Bool {
+  is_closest(fits.best, scenes, pictures, slip, _ => true)
+    and is_closest(fits.closest_permitted, scenes, pictures, slip, each => permitted.has(each))
 }
 
 // Whether no candidate gets fewer pixels wrong than the fit says, and the fit lists just those that

@@ -23,9 +23,11 @@ test "on the fixed scenes, a permitted convention passes as itself, and a mistak
   var scorer = Scorer(fixed_scenes, dumps.map(pictures => pictures[..]))
   for i, convention in conventions {
     verdict = decide(fixed_scenes, dumps[i], scorer.sheet(i), standard)
-    expect verdict.best.mismatches == 0 and verdict.best.conventions.has(convention)
+    expect verdict.unslipped.best.mismatches == 0
+      and verdict.unslipped.best.conventions.has(convention)
     if standard.has(convention) {
-      expect verdict.best.conventions == [convention] and verdict.outcome == :passed(convention)
+      expect verdict.unslipped.best.conventions == [convention]
+        and verdict.outcome == :passed(convention)
     } else {
       expect verdict.outcome is :failed(shown)
         and standard.has(shown.against.convention)
@@ -49,7 +51,8 @@ test "one stray pixel fails, and is the mismatch that's reported" (
   spoiled.store(0, y, spoiled.words[y] ^ (u64(1) << (63 - x)))
 
   verdict = judge(scenes, pictures)
-  expect verdict.best.mismatches == 1 and verdict.best.conventions.has(convention)
+  expect verdict.unslipped.best.mismatches == 1
+    and verdict.unslipped.best.conventions.has(convention)
   expect verdict.outcome is :failed(shown)
     and (shown.scene, shown.count) == (at, 1)
     and shown.first == [Mismatch { x, y, expected, submitted: not expected }]
@@ -59,9 +62,9 @@ test "switching between permitted conventions fails, and both are listed" {
   scenes = parse("scene 3 1\nline 0.5 0.5 2.5 0.5\nscene 3 1\nline 0.5 0.5 2.5 0.5")
   pictures = drawn(scenes[..1], Convention {}) + drawn(scenes[1..], Convention { ends: :start })
   verdict = judge(scenes, pictures)
-  expect verdict.outcome is :failed(_) and verdict.best.mismatches == 1
-  expect verdict.best.conventions.has(Convention {})
-  expect verdict.best.conventions.has(Convention { ends: :start })
+  expect verdict.outcome is :failed(_) and verdict.unslipped.best.mismatches == 1
+  expect verdict.unslipped.best.conventions.has(Convention {})
+  expect verdict.unslipped.best.conventions.has(Convention { ends: :start })
 }
 
 test "the scene that's shown has the fewest shapes, then the smallest canvas, then comes first" {
@@ -85,8 +88,8 @@ test "each slip is found, on top of a permitted convention or a mistake" {
   (convention, slip) = (each(Convention {}, Convention { edges: :exclusive }), each(Slip.all))
   verdict = judge(scenes, scenes.map(scene => reference.draw(scene, convention, slip)))
   expect verdict.slipped is [only]
-    and (only.slip, only.best.mismatches) == (slip, 0)
-    and only.best.conventions.has(convention)
+    and (only.slip, only.fits.best.mismatches) == (slip, 0)
+    and only.fits.best.conventions.has(convention)
   expect verdict.outcome is :failed(shown) and shown.against.slip is none
 }
 
@@ -97,9 +100,9 @@ test "a slip that makes no difference is never mentioned, and the entrant passes
   expect verdict.outcome is :passed(_) and verdict.slipped.is_empty()
 }
 
-fn tying(slip: Slip, convention: Convention) -> SlipFit {
+fn tying(slip: Slip, convention: Convention) -> SlipFits {
   fit = Fit { mismatches: 1, conventions: [convention] }
-  SlipFit { slip, best: fit, closest_permitted: fit }
+  SlipFits { slip, fits: Fits { best: fit, closest_permitted: fit } }
 }
 
 test "the first tie has a permitted convention, then the first convention, then the first slip" {
