@@ -15,19 +15,20 @@ import ./scene { Scene }
 
 pub type Problem = missing | bad_header | wrong_size(Int, Int) | bad_pixel | cut_short | extra
 
-// `scene` counts from 0. Extra data is blamed on the last scene.
-pub data Damage { scene: Size, offset: Size, problem: Problem }
+// `pictures_before` counts the pictures that were read before the problem, whether or not the last
+// of them is whole. If there's more at the end, that's all of them.
+pub data Damage { pictures_before: Size, offset: Size, problem: Problem }
 
 pub Damage is Shown {
   fn text(self) -> Text {
-    name = "picture {@scene + 1}"
+    name = "picture {@pictures_before + 1}"
     what = match @problem {
       :missing => "{name} is missing"
       :bad_header => "{name} doesn't begin with P1 or P4, a width and a height"
       :wrong_size(width, height) => "{name} is {width} by {height}, which isn't its scene's size"
       :bad_pixel => "{name} has a pixel that isn't 0 or 1"
       :cut_short => "{name} has too few pixels"
-      :extra => "there's more after {name}, which should be the last"
+      :extra => "there's more after picture {@pictures_before}, which should be the last"
     }
 
     "{what} (at byte {@offset})"
@@ -36,6 +37,14 @@ pub Damage is Shown {
 
 // The whole pictures that come before any damage.
 pub data Dump { pictures: List<Picture>, damage: Damage? }
+
+// Makes a dump of the pictures that were read before a problem. A bad header or more at the end
+// means stray bytes. Those can't be told from pixels, so the picture just before them isn't whole.
+fn Dump.damaged(take pictures: List<Picture>, problem: Problem, offset: Size) -> Dump {
+  damage = Damage { pictures_before: pictures.size, offset, problem }
+  if problem is :bad_header | :extra { _ = pictures.pop() }
+  Dump { pictures, damage }
+}
 
 // Whether there's one picture for each scene, of that scene's size.
 pub spec fn fits(pictures: [Picture], scenes: [Scene]) -> Bool {
@@ -64,9 +73,9 @@ pub spec fn spells(bytes: [u8], scenes: [Scene], pictures: [Picture]) -> Bool {
   }
 }
 
-// Whether the damage names the first picture that isn't there, or the last if they all are.
+// Whether the damage is at the first picture that isn't there, or after the last if they all are.
 spec fn is_first_damage(damage: Damage, bytes: [u8], scenes: [Scene]) -> Bool {
-  found = if damage.problem is :extra { damage.scene + 1 } else { damage.scene }
+  found = damage.pictures_before
   found <= scenes.size
     and (found == scenes.size) == (damage.problem is :extra)
     and every i in 0..min(found + 1, scenes.size) {
@@ -85,8 +94,7 @@ spec fn is_same_file(a: io.Reader, b: io.Reader) -> Bool { a.name == b.name and 
 // Each pass of a loop that reads has to make this smaller, by taking in at least one byte.
 pub spec fn room_left(input: io.Reader) -> Int { Size.largest() - input.position() }
 
-// Reads a dump as it arrives, and keeps nothing but its whole pictures. Stray bytes can't be told
-// from pixels, so the picture just before a bad header, or before more at the end, isn't whole.
+// Reads a dump as it arrives, and keeps nothing but its whole pictures.
 pub fn parse(edit input: io.Reader, scenes: [Scene]) -> Dump fails io.Error {
   require scenes.size > 0
   proved require input.position() == 0
@@ -95,9 +103,10 @@ pub fn parse(edit input: io.Reader, scenes: [Scene]) -> Dump fails io.Error {
   claim if succeeds { fits_first(result.pictures, scenes) }
   claim if succeeds and result.damage is none { fits(result.pictures, scenes) }
 
-  // The pictures are those before the one that the damage names, less one if its header is bad.
+  // All the pictures before the damage are kept, but for the last if stray bytes follow it.
   claim if succeeds and result.damage is some(damage) {
-    result.pictures.size == max(damage.scene - Int(damage.problem is :bad_header), 0)
+    result.pictures.size
+      == max(damage.pictures_before - Int(damage.problem is :bad_header | :extra), 0)
   }
 
   claim every bytes: List<u8> {
@@ -140,18 +149,13 @@ pub fn parse(edit input: io.Reader, scenes: [Scene]) -> Dump fails io.Error {
         }
       }
 
-      if problem is :bad_header { _ = pictures.pop() }
-      return Dump { pictures, damage: Damage { scene: i, offset: input.position(), problem } }
+      return Dump.damaged(pictures, problem, input.position())
     }
 
     pictures.push(drawn)
   }
 
-  if skip_blanks(edit input) is not none {
-    damage = Damage { scene: scenes.size - 1, offset: input.position(), problem: :extra }
-    _ = pictures.pop()
-    return Dump { pictures, damage }
-  }
+  if skip_blanks(edit input) is not none { return Dump.damaged(pictures, :extra, input.position()) }
 
   Dump { pictures, damage: none }
 }

@@ -80,7 +80,7 @@ test "only white space or a comment can come after P1 or P4" {
     if byte is ' ' | '\t'..='\r' | '#' {
       expect damage is none
     } else {
-      expect damage == Damage { scene: 0, offset: 2, problem: :bad_header }
+      expect damage == Damage { pictures_before: 0, offset: 2, problem: :bad_header }
     }
   }
 }
@@ -115,7 +115,7 @@ test "if there's more after the last picture, all the others are whole" {
 test "a P4 picture whose rows aren't padded isn't kept with the next header's bytes in it" {
   parsed = read_dump(concat(["P4 2 2\n", [0x80], "P4 1 1\n@"]), canvases([(2, 2), (1, 1)]))
   expect parsed
-    == Dump { pictures: [], damage: Damage { scene: 1, offset: 9, problem: :bad_header } }
+    == Dump { pictures: [], damage: Damage { pictures_before: 1, offset: 9, problem: :bad_header } }
 }
 
 test "a dump that's cut off keeps each picture whose last pixel came, less one if it's in a header" {

@@ -29,8 +29,8 @@ spec fn is_read_up_to(
   }
 }
 
-// Whether the `count` pixels at `at` are those from (x, y) on, and the picture is only whole if
-// they're there.
+// Whether the `count` pixels at `at` are those from (x, y) on. If they aren't all there, then the
+// bytes have no picture at `header`.
 spec fn is_next_word(
   bytes: [u8],
   header: Int,
