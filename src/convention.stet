@@ -52,7 +52,10 @@ pub type Axis = centers | vertices | edges | rounding | ends
 
 pub data Choice { name: Text, meaning: Text }
 
-fn describe(name: Str, meaning: Str) -> Choice { Choice { name: name.replace("_", "-"), meaning } }
+// Returns the name of a choice or a slip as it's typed and printed.
+pub fn hyphenated(name: Str) -> Text { name.replace("_", "-") }
+
+fn describe(name: Str, meaning: Str) -> Choice { Choice { name: hyphenated(name), meaning } }
 
 pub spec fn Axis.choice_count(self) -> Int {
   match self {
@@ -100,7 +103,6 @@ pub const conventions: List<Convention> = combine_choices()
 
 // No combination of choices is left out, so a list with a score for each of these has them all.
 pub proof fn is_listed(convention: Convention) {
-  claim conventions.has(convention)
   claim conventions[convention.position()] == convention
 
   prove conventions[convention.position()] == convention by {

@@ -1,6 +1,7 @@
 // Bugs that an entrant can have on top of any convention.
 must not panic
 
+import ./convention { hyphenated }
 import ./grid { Grid }
 import ./picture { Picture, word_bit }
 import ./scene { Point, Scene, Shape, subpixels }
@@ -21,8 +22,7 @@ pub table Slip | meaning: Str {
   line_nearest | "a line's endpoints are rounded to the nearest pixels"
 }
 
-// The name as it's typed and printed.
-pub fn Slip.label(self) -> Text { @name.replace("_", "-") }
+pub fn Slip.label(self) -> Text { hyphenated(@name) }
 
 // This goes by the coordinates as they're written, before any rounding.
 pub fn is_left_out(shape: Shape, scene: Scene, slip: Slip?) -> Bool {

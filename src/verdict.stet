@@ -7,7 +7,7 @@ import ./dump { Dump }
 import ./explanation { Explanation }
 import ./family { Family }
 import ./picture {
-  Mismatch, Picture, count_mismatches, first_mismatches, is_real, lists_first, wrong_pixels,
+  Mismatch, Picture, count_mismatches, first_mismatches, lists_first, wrong_pixels,
 }
 import ./reference
 import ./scene { Scene }
@@ -121,15 +121,15 @@ pub fn decide(
             }
   }
 
-  // The scene really disagrees, and its count and its first ten mismatches are right.
+  // The scene really disagrees.
   claim if result.outcome is :failed(shown) {
     shown.scene < scenes.size
       and shown.expected
         == reference.draw(scenes[shown.scene], shown.against.convention, shown.against.slip)
       and shown.expected != pictures[shown.scene]
-      and every mismatch in shown.first { is_real(mismatch, shown.expected, pictures[shown.scene]) }
   }
 
+  // Its mismatches are all counted, and the first ten are listed with the pictures' real values.
   claim if result.outcome is :failed(shown) {
     shown.count == wrong_pixels(shown.expected, pictures[shown.scene])
       and shown.first.size > 0
