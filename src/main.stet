@@ -92,19 +92,9 @@ fn complain(message: Str) -> u8 {
 fn run(command: Command) -> u8 {
   match command {
     :scenes(options) => print_scenes(options)
-    :draw(file, options) => {
-      explained = explanation.parse(options.convention else "") catch e {
-        fail Trouble { message: "--as: {e.message}" }
-      }
-
-      scenes = read_scenes(file)
-      io.with_stdout(add => for each in scenes { add(dump.write(explained.draw(each))) })
-    }
+    :draw(file, options) => draw(file, options)
     :judge(file, dumps, options) => {
-      permitted = explanation.parse_permitted(options.permit else "") catch e {
-        fail Trouble { message: "--permit: {e.message}" }
-      }
-
+      permitted = read_permitted(options)
       return judge(read_scenes(file), dumps, permitted)
     }
     :rules => print_rules()
@@ -122,6 +112,21 @@ fn print_scenes(options: SceneOptions) {
   })
 }
 
+fn draw(file: cli.FileOrDash, options: DrawOptions) {
+  explained = explanation.parse(options.convention else "") catch e {
+    fail Trouble { message: "--as: {e.message}" }
+  }
+
+  scenes = read_scenes(file)
+  io.with_stdout(add => for each in scenes { add(dump.write(explained.draw(each))) })
+}
+
+fn read_permitted(options: JudgeOptions) -> Family {
+  explanation.parse_permitted(options.permit else "") catch e {
+    fail Trouble { message: "--permit: {e.message}" }
+  }
+}
+
 fn read_scenes(file: cli.FileOrDash) -> List<Scene> {
   text = io.reader_or_stdin(file.path()).read_all()
   scene.parse(text) catch e { fail Trouble { message: "{file.text()}: {e}" } }
@@ -134,6 +139,8 @@ type Entry = accepted(Dump) | rejected(Rejection) | unreadable(io.Error)
 fn Entry.pictures(self) -> [Picture] {
   if self is :accepted(parsed) { parsed.pictures } else { [] }
 }
+
+spec fn is_undamaged(entry: Entry) -> Bool { entry is :accepted(parsed) and parsed.damage is none }
 
 // Whether there have been `count` verdicts, and each of them was a pass.
 spec fn have_all_passed(count: Int) -> Bool {
@@ -158,6 +165,9 @@ fn judge(scenes: [Scene], files: [cli.File], permitted: Family) -> u8 {
   // The entrant decides how long a dump is, so it's only ever asked for a few bytes at a time.
   claim never uses files except [io.open, io.File.into_reader, io.Reader.fill]
   claim before io.Reader.fill(_, wanted) { wanted <= 8 }
+
+  // Flushing is left to `run_and_flush`, so main's proof needn't look in here.
+  claim Stdout.flush never called
 
   batch_size = scoring.batch_size(scenes)
   var code: u8 = 0, done = 0
@@ -192,8 +202,7 @@ fn judge_batch(scenes: [Scene], files: [cli.File], permitted: Family) -> u8 {
   var code: u8 = 0
   for i, entry in entries {
     invariant if code == 0 {
-      have_all_passed(i)
-        and every k in 0..i { entries[k] is :accepted(parsed) and parsed.damage is none }
+      have_all_passed(i) and every k in 0..i { is_undamaged(entries[k]) }
     }
 
     name = files[i].text()
@@ -215,6 +224,11 @@ fn judge_dump(
   scenes: [Scene],
   permitted: Family,
 ) -> u8 {
+  proved require dump.fits_first(parsed.pictures, scenes)
+    and scoring.is_true_sheet(sheet, scenes[..parsed.pictures.size], parsed.pictures)
+
+  claim if result == 0 { have_all_passed(1) and parsed.damage is none }
+
   decided = verdict.decide(scenes[..parsed.pictures.size], parsed.pictures, sheet, permitted)
   Console.print(report.judged(name, parsed, decided, scenes, permitted))
   if decided.passes(parsed) { 0 } else { failed_code }
@@ -231,8 +245,30 @@ fn max_dump_bytes(scenes: [Scene]) -> Size {
   (256 << 20) + 16 * scenes.sum(each => each.width * each.height)
 }
 
+// Whether each accepted entry has the pictures of a dump that's been read, and no damage that was
+// found is hidden.
+spec fn were_read_as(entries: [Entry], scenes: [Scene]) -> Bool {
+  (every entry in entries {
+    if entry is :accepted(parsed) {
+      parsed.pictures.size > 0
+        and dump.fits_first(parsed.pictures, scenes)
+        and were_read(parsed.pictures)
+    }
+  }) and (were_undamaged() or any entry in entries { not is_undamaged(entry) })
+}
+
 fn read_entries(files: [cli.File], scenes: [Scene]) -> List<Entry> {
-  files.map(file => read_entry(file, scenes) catch e { :unreadable(e) })
+  claim result.size == files.size and were_read_as(result, scenes)
+  claim verdict.decide never called
+
+  var entries = List<Entry>()
+  for done, file in files {
+    invariant entries.size == done and were_read_as(entries, scenes)
+
+    entries.push(read_entry(file, scenes) catch e { :unreadable(e) })
+  }
+
+  entries
 }
 
 fn read_entry(file: cli.File, scenes: [Scene]) -> Entry {

@@ -64,10 +64,15 @@ fn Scorer.needs_slips(self, at: Size) -> Bool {
 
 // Scores the slips of the next dumps that need them, in place of any that were held.
 fn Scorer.score_slips_from(edit self, first: Size) {
-  claim if first < @dumps.size and @needs_slips(first) { @slipped.has(first) }
+  proved require @needs_slips(first)
 
-  var positions = List<Size>()
-  for at in first..@dumps.size {
+  claim @slipped.has(first)
+
+  var positions: List<Size> = [first]
+  for at in first + 1..@dumps.size {
+    invariant 1 <= positions.size <= slip_batch_size and positions[0] == first
+    invariant every each in positions { @unslipped.has(each) }
+
     if positions.size == slip_batch_size { break }
     if @needs_slips(at) { positions.push(at) }
   }
@@ -78,5 +83,9 @@ fn Scorer.score_slips_from(edit self, first: Size) {
     positions.map(at => @unslipped[at][..]),
   )
   @slipped.clear()
-  for i, by_slip in take scored { @slipped[positions[i]] = by_slip }
+  for i, by_slip in take scored {
+    invariant i == 0 or @slipped.has(first)
+
+    @slipped[positions[i]] = by_slip
+  }
 }

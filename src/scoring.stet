@@ -162,8 +162,17 @@ pub fn score_slips(
   claim every i in 0..dumps.size { are_slip_scores(result[i], scenes, dumps[i]) }
 
   var by_dump = List.filled(dumps.size, ScoresBySlip())
-  for slip in Slip.all {
-    for i, scores in take score_slip(slip, scenes, dumps, unslipped) { by_dump[i].push(scores) }
+  for done, slip in Slip.all {
+    invariant by_dump.size == dumps.size
+      and every k in 0..dumps.size { has_first_slips(by_dump[k], done, scenes, dumps[k]) }
+
+    for i, scores in take score_slip(slip, scenes, dumps, unslipped) {
+      invariant by_dump.size == dumps.size and every k in 0..dumps.size {
+        has_first_slips(by_dump[k], done + Int(k < i), scenes, dumps[k])
+      }
+
+      by_dump[i].push(scores)
+    }
   }
 
   by_dump

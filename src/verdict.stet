@@ -154,6 +154,10 @@ pub fn decide(
   }
 
   against = shown_against(unslipped, slipped, permitted)
+
+  // So the panic below can't happen.
+  prove against.is_permitted(permitted)
+    or true_score(scenes, pictures, against.convention, against.slip) > 0
   proof scoring.zero_means_every_picture_matches(scenes, pictures, against.convention, against.slip)
   outcome: Outcome = match simplest_disagreement(scenes, pictures, against) {
     some(i) => :failed(compare(i, scenes[i], against, pictures[i]))
@@ -167,6 +171,8 @@ pub fn decide(
 // Chooses the explanation that the pictures are compared with. That's the best fit, so long as it
 // leaves some pixels wrong. If it doesn't, what's left to show is the slip or the mistake itself.
 fn shown_against(unslipped: Fits, slipped: [SlipFits], permitted: Family) -> Explanation {
+  proved require every named in slipped { named.fits.best.conventions.size > 0 }
+
   if slipped.size > 0 {
     tie = first_tie(slipped, permitted)
     return if slipped[0].fits.best.is_exact() { Explanation { ..tie, slip: none } } else { tie }

@@ -5,6 +5,18 @@ spec fn is_on(convention: Convention, grid: Grid) -> Bool {
   convention.centers == grid.centers and convention.vertices == grid.vertices
 }
 
+// Whether the list has true scores for just the first `count` slips.
+spec fn has_first_slips(
+  by_slip: [Scores],
+  count: Int,
+  scenes: [Scene],
+  pictures: [Picture],
+) -> Bool {
+  by_slip.size == count and every slip: Slip {
+    if Int(slip) < count { are_scores(by_slip[Int(slip)], scenes, pictures, slip) }
+  }
+}
+
 spec fn Tally.count(self, edges: Int, line: Int) -> Int {
   require 0 <= edges < edge_rules, 0 <= line < line_rules
 
