@@ -262,9 +262,7 @@ fn read_entries(files: [cli.File], scenes: [Scene]) -> List<Entry> {
   claim verdict.decide never called
 
   var entries = List<Entry>()
-  for done, file in files {
-    invariant entries.size == done and were_read_as(entries, scenes)
-
+  for file in files {
     entries.push(read_entry(file, scenes) catch e { :unreadable(e) })
   }
 

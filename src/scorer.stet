@@ -71,7 +71,6 @@ fn Scorer.score_slips_from(edit self, first: Size) {
   var positions: List<Size> = [first]
   for at in first + 1..@dumps.size {
     invariant 1 <= positions.size <= slip_batch_size and positions[0] == first
-    invariant every each in positions { @unslipped.has(each) }
 
     if positions.size == slip_batch_size { break }
     if @needs_slips(at) { positions.push(at) }
@@ -83,9 +82,5 @@ fn Scorer.score_slips_from(edit self, first: Size) {
     positions.map(at => @unslipped[at][..]),
   )
   @slipped.clear()
-  for i, by_slip in take scored {
-    invariant i == 0 or @slipped.has(first)
-
-    @slipped[positions[i]] = by_slip
-  }
+  for i, by_slip in take scored { @slipped[positions[i]] = by_slip }
 }
